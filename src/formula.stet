@@ -1,0 +1,36 @@
+// A formula as a graph of operations, in which a value may have several users.
+import ./arithmetic { Operator, exact }
+
+// A position in a formula's list of nodes.
+pub type NodeId = Size
+
+pub type Node =
+  | number(Int)        // Each user loads it afresh, which is cheaper than keeping it queued.
+  | named_number(Int)  // It's loaded once, and shared like the result of an operation.
+  | negate(NodeId)
+  | binary(Operator, NodeId, NodeId)
+
+pub data Formula { nodes: List<Node>, root: NodeId }
+  where root < nodes.size, every id, node in nodes { node.has_operands_before(id) }
+
+pub fn Node.has_operands_before(self, id: Int) -> Bool {
+  match self {
+    :number(_) | :named_number(_) => true
+    :negate(operand) => operand < id
+    :binary(_, left, right) => left < id and right < id
+  }
+}
+
+// Direct evaluation, which every answer is claimed to equal. It's none if any step faults.
+pub spec fn Formula.value(self) -> Int? { @value_of(@root) }
+
+pub spec fn Formula.value_of(self, id: Int) -> Int? {
+  decreases id
+
+  if not 0 <= id < @nodes.size { return none }
+  match @nodes[id] {
+    :number(number) | :named_number(number) => number
+    :negate(operand) => exact(:sub, 0, try @value_of(operand))
+    :binary(operator, left, right) => exact(operator, try @value_of(left), try @value_of(right))
+  }
+}
