@@ -1,0 +1,48 @@
+// (7 + 3) * (7 - 3)
+const difference_of_squares: List<Instruction> = [
+  :load(7),
+  :load(3),
+  :copy(0),
+  :copy(1),
+  :binary(:add),
+  :binary(:sub),
+  :binary(:mul),
+]
+
+fn queues(program: [Instruction]) -> List<List<Int>> {
+  var seen = List<List<Int>>()
+  _ = run(program, 4, cycle => seen.push(cycle.queue))
+  seen
+}
+
+test "each cycle takes from the front and appends at the back" {
+  // The add issues beside the copies, since it takes the originals.
+  expect queues(difference_of_squares) == [[7, 3], [7, 3, 10], [10, 4], [40]]
+}
+
+test "the front value is the left operand, and rotate sends it to the back" {
+  expect queues([:load(7), :load(3), :rotate, :binary(:sub), :negate])
+    == [[7, 3], [3, 7], [-4], [4]]
+}
+
+test "a program runs in a queue that's exactly large enough" {
+  expect run(difference_of_squares, 3, _ => {})
+    == Finish { answer: 40, cycle_count: 4, greatest_length: 3 }
+}
+
+test "a program that would overflow is refused before its first cycle" {
+  var cycle_count = 0
+  expect run(difference_of_squares, each(1, 2), _ => cycle_count += 1) fails QueueTooSmall {
+    needed: 3,
+  }
+
+  expect cycle_count == 0
+}
+
+test "a fault names its cycle and its instruction" {
+  expect queues([:load(1), :load(0), :binary(:rem)]) fails Faulted {
+    cycle: 2,
+    instruction: :binary(:rem),
+    fault: :division_by_zero,
+  }
+}
