@@ -1,5 +1,6 @@
 // The processor, which runs a program one cycle at a time.
 import ./arithmetic { Fault, Operator }
+import ./encoding
 import ./instruction { Instruction }
 import ./issue
 
@@ -11,16 +12,24 @@ pub data Finish { answer: Int, cycle_count: Int, greatest_length: Size }
 pub data QueueTooSmall { needed: Size }
 pub data Faulted { cycle: Int, instruction: Instruction, fault: Fault }
 
-// Shows each cycle to `watch`. The program has to supply all its own operands, and leave one value.
-pub fn run<E>(program: [Instruction], capacity: Int, watch: fn(Cycle) fails E) -> Finish {
+// A machine with a program loaded. It decodes the whole program once, as it loads it.
+pub type Machine { pub readonly program: List<Instruction>, pub readonly capacity: Int }
+
+// The code has to come from `encoding.encode`.
+pub fn Machine.load(code: [u8], capacity: Int) -> Machine fails QueueTooSmall {
+  program = encoding.decode(code) catch _ { panic("the code isn't an encoded program") }
   needed = issue.capacity_needed(program)
   if needed > capacity { fail QueueTooSmall { needed } }
+  Machine { program, capacity }
+}
 
+// Shows each cycle to `watch`. The program has to supply all its own operands, and leave one value.
+pub fn Machine.run(self, watch: fn(Cycle)) -> Finish fails Faulted {
   var queue = List<Int>(), next = 0, cycle_count = 0, greatest_length: Size = 0
-  while next < program.size {
-    group = issue.next_group(program[next..], queue.size)
+  while next < @program.size {
+    group = issue.next_group(@program[next..], queue.size)
     if group.size == 0 { panic("an instruction's operands will never be queued") }
-    issued = program[next..next + group.size]
+    issued = @program[next..next + group.size]
     cycle_count += 1
     queue = run_cycle(cycle_count, issued, queue)
     next += group.size

@@ -9,9 +9,13 @@ const difference_of_squares: List<Instruction> = [
   :binary(:mul),
 ]
 
+fn load(program: [Instruction], capacity: Int) -> Machine {
+  Machine.load(encoding.encode(program), capacity)
+}
+
 fn queues(program: [Instruction]) -> List<List<Int>> {
   var seen = List<List<Int>>()
-  _ = run(program, 4, cycle => seen.push(cycle.queue))
+  _ = load(program, 4).run(cycle => seen.push(cycle.queue))
   seen
 }
 
@@ -26,17 +30,12 @@ test "the front value is the left operand, and rotate sends it to the back" {
 }
 
 test "a program runs in a queue that's exactly large enough" {
-  expect run(difference_of_squares, 3, _ => {})
+  expect load(difference_of_squares, 3).run(_ => {})
     == Finish { answer: 40, cycle_count: 4, greatest_length: 3 }
 }
 
 test "a program that would overflow is refused before its first cycle" {
-  var cycle_count = 0
-  expect run(difference_of_squares, each(1, 2), _ => cycle_count += 1) fails QueueTooSmall {
-    needed: 3,
-  }
-
-  expect cycle_count == 0
+  expect load(difference_of_squares, each(1, 2)) fails QueueTooSmall { needed: 3 }
 }
 
 test "a fault names its cycle and its instruction" {
