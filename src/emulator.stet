@@ -1,0 +1,58 @@
+// Takes a formula through the compiler and the machine, and prints what happens.
+import ./compiler
+import ./encoding
+import ./formula { Formula }
+import ./instruction { Instruction }
+import ./machine { Cycle, Faulted, Finish, Machine, QueueTooSmall }
+
+pub fn emulate(formula: Formula, capacity: Int) fails QueueTooSmall | Faulted {
+  program = compiler.compile(formula)
+  code = encoding.encode(program.instructions)
+  machine = Machine.load(code, capacity)
+  print_listing(machine.program, program.level_sizes)
+  finish = machine.run(cycle => print_cycle(cycle))
+  print_summary(finish, code.size, machine)
+}
+
+fn print_listing(instructions: [Instruction], level_sizes: [Size]) {
+  print_listing_row("level", "address", "instruction", "bytes")
+  var start = 0, address = 0
+  for level, size in level_sizes {
+    for at, instruction in instructions[start..start + size] {
+      bytes = encoding.encode([instruction])
+      label = if at == 0 { "{level + 1}" } else { "" }
+      print_listing_row(
+        label,
+        address.hex(4),
+        "{instruction}",
+        bytes.map(byte => byte.hex(2)).join(" "),
+      )
+      address += bytes.size
+    }
+
+    start += size
+  }
+
+  Console.print("")
+}
+
+fn print_listing_row(level: Str, address: Str, instruction: Str, bytes: Str) {
+  Console.print("{level.pad_start(5)}  {address.pad_end(7)}  {instruction.pad_end(12)}  {bytes}")
+}
+
+fn print_cycle(cycle: Cycle) {
+  label = "cycle {cycle.number}"
+  issued = cycle.issued.map(instruction => "{instruction}").join(", ")
+  Console.print("{label}  {issued}")
+  Console.print("{"queue".pad_start(label.size)}  {cycle.queue}")
+}
+
+fn print_summary(finish: Finish, code_size: Int, machine: Machine) {
+  Console.print("")
+  Console.print("answer: {finish.answer}")
+  Console.print(
+    "code size: {code_size.with_noun("byte")}, {machine.program.size.with_noun("instruction")}"
+  )
+  Console.print("cycles: {finish.cycle_count}")
+  Console.print("greatest queue length: {finish.greatest_length} of {machine.capacity}")
+}
