@@ -1,6 +1,7 @@
 // The command line, its messages and its exit codes.
 import cli
 import io
+import printf
 import scan
 import system
 import ./emulator
@@ -8,12 +9,14 @@ import ./machine { Faulted, QueueTooSmall }
 import ./parser
 
 const no_answer_code: u8 = 1
+const io_error_code: u8 = 2
 
 type Capacity = Int where it >= 1, "has to be at least 1"
 
 // Runs an integer formula on a queue machine, and shows the queue after each cycle, front first.
+// With no FORMULA, it reads one from each line of standard input.
 data Options {
-  formula: cli.AnyText,     // uses + - * / % ( ) and names, as in 'x = 7 - 3; x * (x + 1)'
+  formula: cli.AnyText?,    // uses + - * / % ( ) and names, as in 'x = 7 - 3; x * (x + 1)'
   capacity: Capacity = 16,  // how many values the queue holds
 }
 
@@ -21,11 +24,41 @@ Options is cli.Cli { formula as "FORMULA", capacity as "-c --capacity N" }
 
 fn main() -> u8 {
   options = cli.read<Options>("queue-machine") catch e { return cli.report(e) }
-  run_formula(options.formula.text(), options.capacity) catch e {
-    return report(no_answer_code, e.message)
+  if options.formula is some(formula) {
+    run_formula(formula.text(), options.capacity) catch e {
+      return report(no_answer_code, e.message)
+    }
+
+    0
+  } else {
+    run_session(options.capacity) catch e { report(io_error_code, "{e}") }
+  }
+}
+
+// Runs each line of standard input, and carries on past those with no answer. Returns the exit
+// code.
+fn run_session(capacity: Capacity) -> u8 fails io.Error {
+  is_interactive = Terminal.is_terminal(:input) and Terminal.is_terminal(:output)
+  var input = io.stdin(), line_number = 0, exit_code: u8 = 0
+  loop {
+    if is_interactive { io.write_stdout("formula: ") }
+    line = input.read_line() else break
+    line_number += 1
+    text = line.utf8_lossy()
+    if text.is_blank() { continue }
+    if not is_interactive {
+      Console.print("formula: {printf.replace_control_chars(text)}")
+    }
+
+    run_formula(text, capacity) catch e {
+      exit_code = report(no_answer_code, "line {line_number}: {e.message}")
+    }
+
+    Console.print("")
   }
 
-  0
+  if is_interactive { Console.print("") }
+  exit_code
 }
 
 type NoAnswer { message: Text }

@@ -77,3 +77,31 @@ test "a capacity is any positive integer" with scenarios {
     for capacity in [1, Int.max_value()] { expect run_command("-c {capacity} 1").exit_code == 0 }
   })
 }
+
+test "each line of standard input is a formula of its own" with scenarios {
+  with_tool(() => {
+    first = run_command("'x = 2; x * x'").stdout
+    last = run_command("7-3").stdout
+    expect run_command("", input: "x = 2; x * x\r\n \nx\n7-3") == CommandResult {
+      exit_code: 1,
+      stdout: "formula: x = 2; x * x\n{first}\nformula: x\n\nformula: 7-3\n{last}\n",
+      stderr: "queue-machine: line 3: column 1: x isn't defined\n",
+    }
+
+    expect run_command("", input: "7-3\n").exit_code == 0
+    expect run_command("", input: "") == CommandResult {}
+  })
+}
+
+test "a line that isn't text is refused, and can't control the terminal" with scenarios {
+  with_tool(() => {
+    result = run_command("", input: ['1', 0xff, 0x1b])
+    expect result.exit_code == 1 and not result.stdout.bytes.has(0x1b)
+  })
+}
+
+test "a terminal gets a prompt" with scenarios {
+  with_tool(() => {
+    expect run_command("", input: "7-3\n", has_terminal: true).stdout.starts_with("formula: level")
+  })
+}
