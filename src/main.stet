@@ -47,7 +47,7 @@ fn run_session(capacity: Capacity) -> u8 fails io.Error {
     text = line.utf8_lossy()
     if text.is_blank() { continue }
     if not is_interactive {
-      Console.print("formula: {printf.replace_control_chars(text)}")
+      Console.print("formula: {printf.replace_control_chars(text.replace("\t", " "))}")
     }
 
     run_formula(text, capacity) catch e {

@@ -82,7 +82,7 @@ test "each line of standard input is a formula of its own" with scenarios {
   with_tool(() => {
     first = run_command("'x = 2; x * x'").stdout
     last = run_command("7-3").stdout
-    expect run_command("", input: "x = 2; x * x\r\n \nx\n7-3") == CommandResult {
+    expect run_command("", input: "x = 2;\tx * x\r\n \nx\n7-3") == CommandResult {
       exit_code: 1,
       stdout: "formula: x = 2; x * x\n{first}\nformula: x\n\nformula: 7-3\n{last}\n",
       stderr: "queue-machine: line 3: column 1: x isn't defined\n",
