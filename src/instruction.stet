@@ -45,9 +45,28 @@ pub spec fn Instruction.appends(self, queue: [Int]) -> Int? {
   }
 }
 
-// The one value that's left by running the instructions one at a time, if nothing goes wrong.
-pub spec fn outcome(program: [Instruction], queue: [Int]) -> Int? {
-  first = program.first() else return if queue.size == 1 { queue[0] } else { none }
+// The queue that's left by running the instructions one at a time, if nothing goes wrong.
+pub spec fn queue_after(program: [Instruction], queue: [Int]) -> [Int]? {
+  first = program.first() else return queue
   appended = try first.appends(queue)
-  outcome(program[1..], queue[first.takes()..] + [appended])
+  queue_after(program[1..], queue[first.takes()..] + [appended])
+}
+
+// A program's answer is the one value that it leaves.
+pub spec fn outcome(program: [Instruction], queue: [Int]) -> Int? {
+  last = try queue_after(program, queue)
+  if last.size == 1 { last[0] } else { none }
+}
+
+pub proof fn run_in_two_parts(program: [Instruction], split: Int, queue: [Int]) {
+  require 0 <= split <= program.size
+  claim if queue_after(program[..split], queue) is some(middle) {
+    queue_after(program, queue) == queue_after(program[split..], middle)
+  } else {
+    queue_after(program, queue) is none
+  }
+
+  if split > 0 and program[0].appends(queue) is some(appended) {
+    run_in_two_parts(program[1..], split - 1, queue[program[0].takes()..] + [appended])
+  }
 }
