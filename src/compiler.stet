@@ -4,18 +4,42 @@
 // new row. The compiler works backward from the last row, which is just the answer. It picks an
 // instruction to append each value of a row, and their operands, in order, are the row before.
 import ./formula { Formula, NodeId }
-import ./instruction { Instruction }
+import ./instruction { Instruction, outcome }
+
+part proofs/compiler
 
 // The levels lie end to end in `instructions`.
 pub data Program { instructions: List<Instruction>, level_sizes: List<Size> }
 
 pub fn compile(formula: Formula) -> Program {
+  // The program gives the formula's value, and has no answer if the formula has none.
+  claim outcome(result.instructions, []) == formula.value()
+
   var use_counts = count_uses(formula), operands = Row.new(formula.nodes.size)
   var instructions = Deque<Instruction>(), level_sizes = Deque<Size>()
   var results: List<NodeId> = [formula.root]
   while not results.is_empty() {
-    for id in reverse results {
-      instructions.push_front(instruction_for(formula, id, edit use_counts, edit operands))
+    invariant operands.ids.items().is_empty()
+    invariant outcome_from(formula, instructions.items(), results) == formula.value()
+
+    for at, id in reverse results {
+      // Partway through a level, the queue has the operands still to be taken and the results so
+      // far.
+      invariant outcome_from(formula, instructions.items(), operands.ids.items() + results[..at])
+        == formula.value()
+
+      spec remaining = operands.ids.items()
+      instruction = instruction_for(formula, id, edit use_counts, edit operands)
+      proof step_back(
+        formula,
+        instruction,
+        instructions.items(),
+        operands.ids.items() + results[..at],
+        id,
+      )
+      prove (operands.ids.items() + results[..at])[instruction.takes()..] + [id]
+        == remaining + results[..at + 1]
+      instructions.push_front(instruction)
     }
 
     level_sizes.push_front(results.size)
@@ -33,6 +57,9 @@ fn instruction_for(
   edit use_counts: [Int],
   edit operands: Row,
 ) -> Instruction {
+  claim produces(formula, result, operands.ids.items(), id)
+  claim operands.ids.items()[result.takes()..] == (old operands).ids.items()
+
   node = formula.nodes[id]
 
   // A shared value is computed in an earlier level, where a single one is enough.

@@ -3,9 +3,24 @@ import ./compiler
 import ./encoding
 import ./formula { Formula }
 import ./instruction { Instruction }
+import ./issue { peak_length }
 import ./machine { Cycle, Faulted, Finish, Machine, QueueTooSmall }
 
 pub fn emulate(formula: Formula, capacity: Int) fails QueueTooSmall | Faulted {
+  // The answer equals direct evaluation, and the machine only faults if that would too.
+  claim before print_summary(finish, _, _) { formula.value() == finish.answer }
+  claim if succeeds { print_summary called }
+  claim if fails Faulted(_) { formula.value() is none }
+
+  // A formula is refused exactly if its program would overflow, with the capacity that it needs.
+  claim every compiler.compile(_) returned compiled {
+    if fails QueueTooSmall(refusal) {
+      refusal.needed == peak_length(compiled.instructions, 0) and refusal.needed > capacity
+    } else {
+      peak_length(compiled.instructions, 0) <= capacity
+    }
+  }
+
   program = compiler.compile(formula)
   code = encoding.encode(program.instructions)
   machine = Machine.load(code, capacity)
