@@ -28,7 +28,6 @@ pub fn compile(formula: Formula) -> Program {
       invariant outcome_from(formula, instructions.items(), operands.ids.items() + results[..at])
         == formula.value()
 
-      spec remaining = operands.ids.items()
       instruction = instruction_for(formula, id, edit use_counts, edit operands)
       proof step_back(
         formula,
@@ -37,8 +36,6 @@ pub fn compile(formula: Formula) -> Program {
         operands.ids.items() + results[..at],
         id,
       )
-      prove (operands.ids.items() + results[..at])[instruction.takes()..] + [id]
-        == remaining + results[..at + 1]
       instructions.push_front(instruction)
     }
 

@@ -22,7 +22,6 @@ pub fn next_group(program: [Instruction], queued: Size) -> Group {
 
   var takes = 0
   for at, instruction in program {
-    invariant takes == taken_by(program[..at]) and 0 <= takes <= queued
     invariant group_size(program, queued) == at + group_size(program[at..], queued - takes)
 
     if instruction.needs() > queued - takes { return Group { size: at, takes } }

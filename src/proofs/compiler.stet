@@ -42,17 +42,6 @@ proof fn step_back(
   claim outcome_from(formula, [first] + rest, queue)
     == outcome_from(formula, rest, queue[first.takes()..] + [id])
 
-  next = queue[first.takes()..] + [id]
   values = values_of(formula, queue)
-  if all_have_values(formula, queue) {
-    prove first.appends(values) == formula.value_of(id)
-    if formula.value_of(id) is some(value) {
-      prove all_have_values(formula, next)
-      prove values_of(formula, next) == values[first.takes()..] + [value]
-    } else {
-      prove not all_have_values(formula, next)
-    }
-  } else {
-    prove not all_have_values(formula, next)
-  }
+  if all_have_values(formula, queue) { prove first.appends(values) == formula.value_of(id) }
 }
