@@ -17,3 +17,19 @@
    that I'm told it needs is enough, with none to spare.
 5. What I'm shown is what ran: the bytes, the code size, the queue after each cycle and its greatest
    length.
+
+## Other rules
+- A name has ASCII letters, digits and underscores, and doesn't start with a digit. It's defined once,
+  before it's used, and only lasts for its own formula.
+- A name stands for its definition, so one that the answer doesn't use isn't computed, and can't fault.
+- A named value or a repeated operation is computed once and copied. A plain number is loaded each time.
+- Nothing is simplified, and no operands are swapped to save room. The capacity that's needed is the
+  generated program's, and another program for the same formula might need less.
+- `-5` is one load. `-(5)`, `- 5` and `-x` use `neg`.
+- A remainder has the sign of its left operand.
+- Any number of instructions may issue in a cycle, and each takes one cycle.
+- A refused formula gets no listing. A fault comes after the listing and the cycles that were completed.
+  If several operations would fault, the first in the program is reported, which may not be the leftmost.
+- On standard input, blank lines are skipped, and a formula with no answer doesn't stop the later ones.
+- A formula's size has no limit. A waiting value costs a `rotate` in each level, and the whole program
+  is generated before its capacity is checked, so memory grows with levels times waiting values.
