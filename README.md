@@ -70,8 +70,8 @@ before any of them appends its result.
 These hold for every parsed formula, in every run that finishes.
 - The answer equals direct evaluation, with operands in order. The machine faults only if direct
   evaluation would, and otherwise answers or refuses for lack of room.
-- Instructions issue together only if none needs another's result, and the next one waits only if it
-  has to.
+- Instructions issue together only if none needs another's result. The rule that groups them makes the
+  next one wait only if it lacks an operand.
 - No cycle leaves more values than the capacity. A formula is refused exactly if its program would
   overflow, with the least capacity that would run it. That's also the greatest length that's reported
   with an answer.

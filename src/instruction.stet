@@ -45,6 +45,14 @@ pub spec fn Instruction.appends(self, queue: [Int]) -> Int? {
   }
 }
 
+// `needs` is neither too small nor too large. A queue of ones is one on which nothing can fault.
+pub proof fn needs_is_exact(instruction: Instruction, queue: [Int]) {
+  claim if queue.size < instruction.needs() { instruction.appends(queue) is none }
+  claim if queue.size >= instruction.needs() and every value in queue { value == 1 } {
+    instruction.appends(queue) is not none
+  }
+}
+
 // The queue that's left by running the instructions one at a time, if nothing goes wrong.
 pub spec fn queue_after(program: [Instruction], queue: [Int]) -> [Int]? {
   first = program.first() else return queue
