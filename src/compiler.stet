@@ -59,7 +59,7 @@ fn instruction_for(
 
   node = formula.nodes[id]
 
-  // A shared value is computed in an earlier level, where a single one is enough.
+  // A value is computed once, so until only one use is left, it has to come from the row before.
   if use_counts[id] > 1 and node is not :number(_) {
     if operands.place_of(id) is some(place) {
       use_counts[id] -= 1
