@@ -1,5 +1,6 @@
 // Compares what the command prints with a plain model that calls none of the program's code. The
-// model evaluates a generated formula directly, and runs the printed bytes on a machine of its own.
+// model evaluates a generated formula directly, runs the listed bytes on a machine of its own, and
+// works out from those bytes all that should have been printed.
 import server/scenarios { CommandResult, run_command }
 import ./main as command
 
@@ -8,12 +9,12 @@ import ./main as command
 // A formula's text, and its value unless it faults.
 data Term { text: Text, value: Int? }
 
-table Symbol | text: Str | opcode: u8 {
-  plus       | "+"       | 0x10
-  minus      | "-"       | 0x11
-  times      | "*"       | 0x12
-  over       | "/"       | 0x13
-  modulo     | "%"       | 0x14
+table Symbol | text: Str | opcode: u8 | mnemonic: Str {
+  plus       | "+"       | 0x10       | "add"
+  minus      | "-"       | 0x11       | "sub"
+  times      | "*"       | 0x12       | "mul"
+  over       | "/"       | 0x13       | "div"
+  modulo     | "%"       | 0x14       | "rem"
 }
 
 fn calculate(symbol: Symbol, left: Int?, right: Int?) -> Int? {
@@ -76,55 +77,132 @@ fn formula_from(steps: [Step], may_fault: Bool) -> Term {
 
 // ## A plain machine
 
+// An instruction, as README.md's table gives it.
+data Decoded { bytes: List<u8>, text: Text, number: Int = 0, takes: Int }
+
+fn symbol_for(opcode: u8) -> Symbol {
+  Symbol.all.first_where(symbol => symbol.opcode == opcode) else panic("no such opcode")
+}
+
+fn decode_first(code: [u8]) -> Decoded {
+  opcode = code[0]
+  if opcode == 3 { return Decoded { bytes: [3], text: "rotate", takes: 1 } }
+  if opcode == 4 { return Decoded { bytes: [4], text: "neg", takes: 1 } }
+  if opcode is not 1 | 2 {
+    return Decoded { bytes: [opcode], text: symbol_for(opcode).mnemonic, takes: 2 }
+  }
+
+  last = 1 + (code[1..].find_where(byte => byte < 128) else panic("the code ends inside a number"))
+  var number = i128(if code[last] >= 64 { -1 } else { 0 })
+  for byte in reverse code[1..last + 1] { number = number * 128 + byte % 128 }
+  mnemonic = if opcode == 1 { "load" } else { "copy" }
+  Decoded { bytes: code[..last + 1], text: "{mnemonic} {number}", number: Int(number), takes: 0 }
+}
+
+fn decode_all(code: [u8]) -> List<Decoded> {
+  var program = List<Decoded>(), address = 0
+  while address < code.size {
+    instruction = decode_first(code[address..])
+    address += instruction.bytes.size
+    program.push(instruction)
+  }
+
+  program
+}
+
 // A queued value, with the cycle that produced it.
 data Slot { value: Int, cycle: Int }
 
-fn take_number(edit code: Deque<u8>) -> Int {
-  var number = i128(0), weight = i128(1)
-  loop {
-    byte = code.pop_front() else panic("the code ends inside a number")
-    number += weight * (byte % 128)
-    weight *= 128
-    if byte < 128 {
-      return Int(if byte >= 64 { number - weight } else { number })
-    }
-  }
-}
+data PlainCycle { issued: List<Text>, queue: List<Int> }
+
+// The cycles that were completed, and the message for any fault that came after them.
+data PlainRun { cycles: List<PlainCycle>, fault: Text? = none }
 
 // Runs one instruction at a time, and starts a new cycle whenever one reads a result of the current
-// cycle. Returns the queue after each cycle, up to any fault.
-fn plain_queues(bytes: [u8]) -> List<List<Int>> {
-  var code = Deque.of(copy bytes), queue = List<Slot>(), queues = List<List<Int>>()
-  while code.pop_front() is some(opcode) {
-    number = if opcode <= 2 { take_number(edit code) } else { 0 }
-    operands: List<Slot> = match opcode {
-      1 => []
-      2 => [queue[number]]
-      3 | 4 => [queue[0]]
-      else => [queue[0], queue[1]]
+// cycle.
+fn run_plainly(program: [Decoded]) -> PlainRun {
+  var queue = List<Slot>(), issued = List<Text>(), cycles = List<PlainCycle>()
+  for instruction in program {
+    opcode = instruction.bytes[0]
+    operands: List<Slot> = if opcode == 2 {
+      [queue[instruction.number]]
+    } else {
+      queue[..instruction.takes]
     }
 
-    if operands.any(slot => slot.cycle == queues.size) {
-      queues.push(queue.map(slot => slot.value))
+    if operands.any(slot => slot.cycle == cycles.size) {
+      cycles.push(PlainCycle { issued, queue: queue.map(slot => slot.value) })
+      issued = []
     }
 
     result: Int? = match opcode {
-      1 => number
+      1 => instruction.number
       2 | 3 => operands[0].value
       4 => calculate(:minus, 0, operands[0].value)
-      else => {
-        symbol =
-          Symbol.all.first_where(known => known.opcode == opcode) else panic("no such opcode")
-        calculate(symbol, operands[0].value, operands[1].value)
-      }
+      else => calculate(symbol_for(opcode), operands[0].value, operands[1].value)
     }
 
-    value = result else return queues
-    if opcode > 2 { queue.remove_range(0, operands.size) }
-    queue.push(Slot { value, cycle: queues.size })
+    value = result else {
+      // Nothing overflows with an operand of zero on the right.
+      reason = if operands[operands.size - 1].value == 0 {
+        "division by zero"
+      } else {
+        "a result doesn't fit in 64 bits"
+      }
+
+      fault = "{instruction.text} faulted in cycle {cycles.size + 1}: {reason}"
+      return PlainRun { cycles, fault }
+    }
+
+    queue.remove_range(0, instruction.takes)
+    queue.push(Slot { value, cycle: cycles.size })
+    issued.push(instruction.text)
   }
 
-  queues + [queue.map(slot => slot.value)]
+  PlainRun { cycles: cycles + [PlainCycle { issued, queue: queue.map(slot => slot.value) }] }
+}
+
+// ## What should be printed
+
+// The last level leaves the answer, and each other leaves just the row that the next one takes.
+fn levels_of(program: [Decoded]) -> List<[Decoded]> {
+  var levels = List<[Decoded]>(), end = program.size, size = 1
+  while size > 0 {
+    level = program[end - size..end]
+    levels.push(level)
+    end -= size
+    size = level.sum(instruction => instruction.takes)
+  }
+
+  expect end == 0
+  levels.reversed()
+}
+
+fn expected_listing(program: [Decoded]) -> Text {
+  var listing = "level  address  instruction   bytes\n", address = 0
+  for at, level in levels_of(program) {
+    var label = "{at + 1}"
+    for instruction in level {
+      listing += "{label.pad_start(5)}  {address.hex(4).pad_end(7)}  {instruction.text.pad_end(12)} "
+      for byte in instruction.bytes { listing += " {byte.hex(2)}" }
+      listing += "\n"
+      address += instruction.bytes.size
+      label = ""
+    }
+  }
+
+  listing
+}
+
+fn expected_cycles(cycles: [PlainCycle]) -> Text {
+  var lines = ""
+  for at, cycle in cycles {
+    number = "{at + 1}"
+    lines += "cycle {number}  {cycle.issued.join(", ")}\n"
+    lines += "{" ".repeat(number.size)} queue  [{cycle.queue.map(value => "{value}").join(", ")}]\n"
+  }
+
+  lines
 }
 
 // ## The comparison
@@ -132,7 +210,6 @@ fn plain_queues(bytes: [u8]) -> List<List<Int>> {
 fn listed_bytes(output: Str) -> List<u8> {
   var bytes = List<u8>()
   for line in output.cut_text("\n\n").0.lines()[1..] {
-    expect line[7..11].parse_digits(16) == bytes.size
     last_column = line.split_text("  ").last() else panic("a row has columns")
     for word in last_column.words() { bytes.push(u8(word.parse_digits(16) else panic("not hex"))) }
   }
@@ -140,40 +217,73 @@ fn listed_bytes(output: Str) -> List<u8> {
   bytes
 }
 
+fn failure(message: Str, stdout: Str = "") -> CommandResult {
+  CommandResult { exit_code: 1, stdout, stderr: "queue-machine: {message}\n" }
+}
+
 fn check_against_model(formula: Term) {
   result = run_command("-c 1000000 '{formula.text}'")
-  bytes = listed_bytes(result.stdout)
-  queues = plain_queues(bytes)
-  expect result.stdout.lines().filter_map(line => line.trim().strip_prefix("queue  ")).join("\n")
-    == queues.map(queue => "{queue}").join("\n")
-
-  answer = formula.value else {
-    expect result.exit_code == 1 and result.stderr.contains(" faulted in cycle {queues.size + 1}: ")
-    expect not result.stdout.contains("answer")
+  code = listed_bytes(result.stdout)
+  program = decode_all(code)
+  run = run_plainly(program)
+  trace = "{expected_listing(program)}\n{expected_cycles(run.cycles)}"
+  if run.fault is some(message) {
+    expect formula.value is none
+    expect result == failure(message, stdout: trace)
     return
   }
 
-  greatest = queues.map(queue => queue.size).max() else panic("a program has a cycle")
-  expect result.exit_code == 0
-  expect result.stdout.contains("\nanswer: {answer}\ncode size: {bytes.size.with_commas()} bytes,")
-  expect result.stdout.ends_with(
-    "cycles: {queues.size}\ngreatest queue length: {greatest} of 1000000\n"
-  )
-  expect run_command("-c {greatest} '{formula.text}'").exit_code == 0
+  answer = formula.value else panic("the formula has no value, but its program didn't fault")
+  expect run.cycles.last()?.queue == [answer]
+  greatest = run.cycles.map(cycle => cycle.queue.size).max() else panic("a program has a cycle")
+  output = """
+    {trace}
+    answer: {answer}
+    code size: {code.size.with_commas()} bytes, {program.size.with_noun("instruction")}
+    cycles: {run.cycles.size}
+    greatest queue length: {greatest}
+    """
+  expect result == CommandResult { stdout: "{output} of 1000000\n" }
+  expect run_command("-c {greatest} '{formula.text}'")
+    == CommandResult { stdout: "{output} of {greatest}\n" }
   if greatest > 1 {
-    message = "this formula needs a queue capacity of {greatest}, but --capacity is {greatest - 1}"
-    expect run_command("-c {greatest - 1} '{formula.text}'")
-      == CommandResult { exit_code: 1, stderr: "queue-machine: {message}\n" }
+    expect run_command("-c {greatest - 1} '{formula.text}'") == failure(
+      "this formula needs a queue capacity of {greatest}, but --capacity is {greatest - 1}"
+    )
   }
 }
 
-test "the answer, the cycles and the capacity match the model" (steps: List<Step>, may_fault: Bool)
-    with scenarios {
-  scenarios.run(
-    command.main,
-    autostart: false,
-    () => check_against_model(formula_from(steps, may_fault)),
+fn check_with_tool(formula: Term) {
+  scenarios.run(command.main, autostart: false, () => check_against_model(formula))
+}
+
+test "the whole output matches the model" (steps: List<Step>, may_fault: Bool) with scenarios {
+  check_with_tool(formula_from(steps, may_fault))
+}
+
+test "each operator is shown by its own name and byte, even as it faults" with scenarios {
+  left = each(7, Int.min_value(), Int.max_value())
+  right = each(3, 0, -1)
+  check_with_tool(
+    combine(
+      each(Symbol.all),
+      Term { text: "{left}", value: left },
+      Term { text: "{right}", value: right },
+    )
   )
+}
+
+test "of two faults in a cycle, the first is reported" with scenarios {
+  faults = [
+    Term { text: "1 / 0", value: none },
+    Term { text: "1 % 0", value: none },
+    Term { text: "-(-9223372036854775808)", value: none },
+  ]
+  check_with_tool(Term { text: "{each(faults).text} + {each(faults).text}", value: none })
+}
+
+test "levels and cycles past the hundredth match the model" with scenarios {
+  check_with_tool(Term { text: "0" + " - 1".repeat(120), value: -120 })
 }
 
 // Generated formulas are too narrow for a copy whose place takes two bytes.
@@ -186,6 +296,5 @@ test "a hundred values that are used in two opposite orders match the model" wit
   }
 
   definitions = List.filled_by(100, i => "v{i} = {i * i}; ").join("")
-  formula = Term { text: definitions + row[0].text, value: row[0].value }
-  scenarios.run(command.main, autostart: false, () => check_against_model(formula))
+  check_with_tool(Term { text: definitions + row[0].text, value: row[0].value })
 }
