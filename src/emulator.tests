@@ -6,15 +6,18 @@ import ./main as command
 
 // ## Direct evaluation
 
-// A formula's text, and its value unless it faults.
-data Term { text: Text, value: Int? }
+// A formula's text, and its value unless it faults. `rank` is that of its outermost operator.
+data Term { text: Text, value: Int?, rank: Int = operand_rank }
 
-table Symbol | text: Str | opcode: u8 | mnemonic: Str {
-  plus       | "+"       | 0x10       | "add"
-  minus      | "-"       | 0x11       | "sub"
-  times      | "*"       | 0x12       | "mul"
-  over       | "/"       | 0x13       | "div"
-  modulo     | "%"       | 0x14       | "rem"
+// A higher rank binds more tightly.
+const operand_rank = 3
+
+table Symbol | text: Str | opcode: u8 | mnemonic: Str | rank: Int {
+  plus       | "+"       | 0x10       | "add"         | 1
+  minus      | "-"       | 0x11       | "sub"         | 1
+  times      | "*"       | 0x12       | "mul"         | 2
+  over       | "/"       | 0x13       | "div"         | 2
+  modulo     | "%"       | 0x14       | "rem"         | 2
 }
 
 fn calculate(symbol: Symbol, left: Int?, right: Int?) -> Int? {
@@ -30,10 +33,16 @@ fn calculate(symbol: Symbol, left: Int?, right: Int?) -> Int? {
   })
 }
 
+// The term's text, with parentheses only if it binds less tightly than its place asks.
+fn Term.text_at(self, rank: Int) -> Text {
+  if @rank < rank { "({@text})" } else { @text }
+}
+
 fn combine(symbol: Symbol, left: Term, right: Term) -> Term {
   Term {
-    text: "({left.text} {symbol.text} {right.text})",
+    text: "{left.text_at(symbol.rank)} {symbol.text} {right.text_at(symbol.rank + 1)}",
     value: calculate(symbol, left.value, right.value),
+    rank: symbol.rank,
   }
 }
 
@@ -46,7 +55,7 @@ fn term_for(operand: Operand, terms: [Term]) -> Term {
     :earlier(index) => terms[index % terms.size]
     :negated(index) => {
       term = terms[index % terms.size]
-      Term { text: "-{term.text}", value: calculate(:minus, 0, term.value) }
+      Term { text: "-{term.text_at(operand_rank)}", value: calculate(:minus, 0, term.value) }
     }
   }
 }
@@ -62,7 +71,7 @@ fn formula_from(steps: [Step], may_fault: Bool) -> Term {
     var term = combine(step.symbol, term_for(step.left, terms), term_for(step.right, terms))
     if step.is_named or term.text.size > 60 {
       definitions += "t{at} = {term.text}; "
-      term.text = "t{at}"
+      term = Term { ..term, text: "t{at}", rank: operand_rank }
     }
 
     longer = if at % 2 == 0 { combine(:minus, whole, term) } else { combine(:minus, term, whole) }

@@ -64,3 +64,150 @@ test "a damaged formula is read, or refused at one of its columns" {
     text[..at] + each("", "(", ")", "-", ";", "=", "x", "9") + text[at + 1..]
   )
 }
+
+// ## A plain reader
+
+// It has a function for each rule of the grammar, and calls none of the parser's code. Each returns
+// the prefix form of what it read, or none if the text breaks the rule.
+type PlainReader { text: Str, at: Int = 0, names: Map<Text, Text> = Map() }
+
+const plain_operators: List<Map<u8, Text>> = [
+  Map.of_pairs([('+', "add"), ('-', "sub")]),
+  Map.of_pairs([('*', "mul"), ('/', "div"), ('%', "rem")]),
+]
+
+fn PlainReader.peek(edit self) -> u8? {
+  while @text.get(@at) is some(byte) and byte.is_space() { @at += 1 }
+  @text.get(@at)
+}
+
+fn PlainReader.eat(edit self, symbol: u8) -> Bool {
+  if @peek() != symbol { return false }
+  @at += 1
+  true
+}
+
+fn PlainReader.word(edit self) -> Text {
+  _ = @peek()
+  start = @at
+  while @text.get(@at) is some(byte) and (byte.is_letter() or byte.is_digit() or byte == '_') {
+    @at += 1
+  }
+
+  @text[start..@at]
+}
+
+fn PlainReader.operand(edit self) -> Text? {
+  if @eat('(') {
+    inner = try @chain(0)
+    return if @eat(')') { inner } else { none }
+  }
+
+  sign = if @eat('-') { "-" } else { "" }
+  if (try @text.get(@at)).is_digit() { return "{try (sign + @word()).to_int()}" }
+  if sign == "-" { return "(neg {try @operand()})" }
+  name = @word()
+  @names.get(name)
+}
+
+// Reads a sum at depth 0, a product at depth 1 and an operand at depth 2.
+fn PlainReader.chain(edit self, depth: Int) -> Text? {
+  operators = plain_operators.get(depth) else return @operand()
+  var left = try @chain(depth + 1)
+  while @peek() is some(symbol) and operators.get(symbol) is some(operator) {
+    @at += 1
+    left = "({operator} {left} {try @chain(depth + 1)})"
+  }
+
+  left
+}
+
+fn plain_reading(text: Str) -> Text? {
+  var reader = PlainReader { text }
+  for _ in 0..text.count(";") {
+    name = reader.word()
+    if (try name.get(0)).is_digit() or reader.names.has(name) or not reader.eat('=') { return none }
+    definition = try reader.chain(0)
+    if not reader.eat(';') { return none }
+    reader.names[name] = definition
+  }
+
+  answer = try reader.chain(0)
+  if reader.peek() is none { answer } else { none }
+}
+
+fn reading_if_valid(text: Str) -> Text? {
+  formula = parse(text) catch _ { return none }
+  prefix_form(formula, formula.root)
+}
+
+// The text is on both sides so that a failure shows it.
+fn check_reading(text: Str) {
+  expect (text, reading_if_valid(text)) == (text, plain_reading(text))
+}
+
+// Checks `start` followed by every sequence of at most `count` of the pieces.
+fn check_continuations(start: Str, pieces: [Str], count: Int) {
+  check_reading(start)
+  if count == 0 { return }
+  for piece in pieces { check_continuations(start + piece, pieces, count - 1) }
+}
+
+test "every chain of up to five operators is grouped as the grammar says" {
+  check_continuations("1", ["+2", "-3", "*4", "/5", "%6"], 5)
+}
+
+test "signs and parentheses are grouped as the grammar says, wherever they stand" {
+  check_continuations("x = 7; ", ["x-", "x*", "-", "(", "x)-", "x)*", "x)", "x"], 5)
+}
+
+test "every short text is read or refused as the grammar says" {
+  check_continuations(each("", "x=2;"), ["1", "x", "-", "*", "(", ")", "=", ";", " "], 5)
+}
+
+table Blank | text: Str {
+  nothing   | ""
+  space     | " "
+  several   | "\t\r\n "
+}
+
+table Name | text: Str {
+  lower    | "a"
+  upper    | "A"
+  longer   | "a_9"
+  leading  | "_zZ"
+}
+
+type Leaf = number(Int) | name(Name)
+
+// An operand and the operator after it, with any signs and parentheses around the operand.
+data Link { openers: List<Bool>, leaf: Leaf, closes: u8, blank: Blank, operator: u8 }
+
+// Writes a valid sum. The operators and parentheses fall where they will, with no tree in mind.
+fn sum_from(links: [Link]) -> Text {
+  var tokens = "", depth = 0
+  for link in links {
+    blank = link.blank.text
+    for is_sign in link.openers.first_items(3) {
+      tokens += if is_sign { "-{blank}" } else { "({blank}" }
+      if not is_sign { depth += 1 }
+    }
+
+    tokens += match link.leaf {
+      :number(number) => "{number}"
+      :name(name) => name.text
+    }
+
+    closes = min(depth, link.closes % 4)
+    depth -= closes
+    tokens += "{blank})".repeat(closes) + "{blank}{Char("+-*/%"[link.operator % 5])}{blank}"
+  }
+
+  tokens + "1" + ")".repeat(depth)
+}
+
+test "a long formula is read as the grammar says" (definition: List<Link>, answer: List<Link>) {
+  text = "a = 2; A=3 ;a_9 = a - A;\n_zZ\t= -a; y = {sum_from(definition)}; {sum_from(answer)} * y"
+  expect plain_reading(text) is not none
+  check_reading(text)
+}
