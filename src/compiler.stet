@@ -3,7 +3,7 @@
 // A level takes the whole row of values that the level before it left in the queue, and leaves a
 // new row. The compiler works backward from the last row, which is just the answer. It picks an
 // instruction to append each value of a row, and their operands, in order, are the row before.
-import ./formula { Formula, NodeId }
+import ./formula { Formula, Node, NodeId }
 import ./instruction { Instruction, outcome }
 
 part proofs/compiler
@@ -15,25 +15,46 @@ pub fn compile(formula: Formula) -> Program {
   // The program gives the formula's value, and has no answer if the formula has none.
   claim outcome(result.instructions, []) == formula.value()
 
+  // Apart from copies and rotations, it has just the work that the answer needs, with none
+  // repeated.
+  claim every work: Instruction {
+    if work is not :copy(_) | :rotate {
+      result.instructions.count_of(work) == times_needed(formula, work, use_counts_of(formula))
+    }
+  }
+
   var use_counts = count_uses(formula), operands = Row.new(formula.nodes.size)
   var instructions = Deque<Instruction>(), level_sizes = Deque<Size>()
   var results: List<NodeId> = [formula.root]
+  proof tally_at_start(formula)
   while not results.is_empty() {
     invariant operands.ids.items().is_empty()
     invariant outcome_from(formula, instructions.items(), results) == formula.value()
+    invariant is_tally(formula, use_counts, results)
+    invariant has_work_left(formula, instructions.items(), use_counts)
 
     for at, id in reverse results {
       // Partway through a level, the queue has the operands still to be taken and the results so
       // far.
       invariant outcome_from(formula, instructions.items(), operands.ids.items() + results[..at])
         == formula.value()
+      invariant is_tally(formula, use_counts, operands.ids.items() + results[..at])
+      invariant has_work_left(formula, instructions.items(), use_counts)
 
+      spec counts_after = use_counts
+      spec queue_after = operands.ids.items() + results[..at + 1]
       instruction = instruction_for(formula, id, edit use_counts, edit operands)
-      proof step_back(
+      spec queue = operands.ids.items() + results[..at]
+      prove queue_after == queue[instruction.takes()..] + [id]
+      proof step_back(formula, instruction, instructions.items(), queue, id)
+      proof tally_back(formula, instruction, counts_after, use_counts, queue, id)
+      proof work_back(
         formula,
         instruction,
         instructions.items(),
-        operands.ids.items() + results[..at],
+        counts_after,
+        use_counts,
+        queue,
         id,
       )
       instructions.push_front(instruction)
@@ -43,11 +64,39 @@ pub fn compile(formula: Formula) -> Program {
     results = operands.take_all()
   }
 
+  proof tally_at_end(formula, use_counts)
   Program { instructions: instructions.into_list(), level_sizes: level_sizes.into_list() }
 }
 
+// How many times an instruction has to appear, if each node has this many uses to supply.
+pub spec fn times_needed(formula: Formula, work: Instruction, counts: [Int]) -> Int {
+  range_list(0, min(counts.size, formula.nodes.size))
+    .sum(id => if computes(work, formula.nodes[id]) {
+      times_computed(formula.nodes[id], counts[id])
+    } else {
+      0
+    })
+}
+
+// A plain number is loaded for each use. Anything else is computed once, if it's used at all.
+pub spec fn times_computed(node: Node, use_count: Int) -> Int {
+  if node is :number(_) { use_count } else { min(use_count, 1) }
+}
+
+pub spec fn use_counts_of(formula: Formula) -> [Int] {
+  range_list(0, formula.nodes.size).map(id => formula.use_count(id))
+}
+
+pub spec fn computes(instruction: Instruction, node: Node) -> Bool {
+  match node {
+    :number(number) | :named_number(number) => instruction == :load(number)
+    :negate(_) => instruction == :negate
+    :binary(operator, _, _) => instruction == :binary(operator)
+  }
+}
+
 // Picks the instruction that appends a value, and puts what it takes at the front of `operands`.
-// `use_counts` has the uses of each value that no copy supplies yet.
+// `use_counts` has the uses of each value that no instruction supplies yet.
 fn instruction_for(
   formula: Formula,
   id: NodeId,
@@ -56,6 +105,7 @@ fn instruction_for(
 ) -> Instruction {
   claim produces(formula, result, operands.ids.items(), id)
   claim operands.ids.items()[result.takes()..] == (old operands).ids.items()
+  claim is_counted(formula, result, old use_counts, use_counts, id)
 
   node = formula.nodes[id]
 
@@ -70,6 +120,7 @@ fn instruction_for(
     return :rotate
   }
 
+  use_counts[id] -= 1
   match node {
     :number(number) | :named_number(number) => :load(number)
     :negate(operand) => {
@@ -86,9 +137,16 @@ fn instruction_for(
 
 // Counts each value's uses, leaving out those in definitions that the answer doesn't depend on.
 fn count_uses(formula: Formula) -> List<Int> {
+  claim result == use_counts_of(formula)
+
   var counts = List.filled(formula.nodes.size, 0)
   counts[formula.root] = 1
   for id, node in reverse formula.nodes {
+    invariant counts.size == formula.nodes.size
+    invariant every other in 0..counts.size {
+      counts[other] == formula.uses_from(max(id, other + 1), other)
+    }
+
     if counts[id] == 0 { continue }
     match node {
       :number(_) | :named_number(_) => {}

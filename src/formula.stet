@@ -34,3 +34,25 @@ pub spec fn Formula.value_of(self, id: Int) -> Int? {
     :binary(operator, left, right) => exact(operator, try @value_of(left), try @value_of(right))
   }
 }
+
+// How many times a node's value is used: by the operations that the answer depends on, or as the
+// answer itself.
+pub spec fn Formula.use_count(self, id: Int) -> Int { @uses_from(id + 1, id) }
+
+// The same, leaving out the operations before `first`.
+pub spec fn Formula.uses_from(self, first: Int, id: Int) -> Int {
+  decreases @nodes.size - first
+  claim result >= 0
+
+  user = @nodes.get(first) else return if id == @root { 1 } else { 0 }
+  is_needed = @uses_from(first + 1, first) > 0
+  @uses_from(first + 1, id) + if is_needed { user.operands().count_of(id) } else { 0 }
+}
+
+pub spec fn Node.operands(self) -> [Int] {
+  match self {
+    :number(_) | :named_number(_) => []
+    :negate(operand) => [operand]
+    :binary(_, left, right) => [left, right]
+  }
+}

@@ -45,3 +45,158 @@ proof fn step_back(
   values = values_of(formula, queue)
   if all_have_values(formula, queue) { prove first.appends(values) == formula.value_of(id) }
 }
+
+// ## Each value is computed once
+
+// The uses of `id` by the nodes from `first` on that are still to be computed.
+spec fn pending_uses(formula: Formula, counts: [Int], first: Int, id: Int) -> Int {
+  decreases counts.size - first
+  claim result >= 0
+
+  count = counts.get(first) else return 0
+  user = formula.nodes.get(first) else return 0
+  pending_uses(formula, counts, first + 1, id)
+    + if count > 0 { user.operands().count_of(id) } else { 0 }
+}
+
+// Each count is the value's places in the queue, plus its uses by what's still to be computed.
+spec fn is_tally(formula: Formula, counts: [Int], queue: [NodeId]) -> Bool {
+  counts.size == formula.nodes.size and every id in 0..counts.size {
+    counts[id] == queue.count(each => each == id) + pending_uses(formula, counts, id + 1, id)
+  }
+}
+
+// Whether picking the instruction for `id` takes the counts from `before` to `after`.
+spec fn is_counted(
+  formula: Formula,
+  instruction: Instruction,
+  before: [Int],
+  after: [Int],
+  id: NodeId,
+) -> Bool {
+  count = before.get(id) else return false
+  node = formula.nodes.get(id) else return false
+  is_shared = count > 1 and node is not :number(_)
+  (instruction is :copy(_) | :rotate) == is_shared
+    and after == if instruction is :rotate { before } else { before.with_item_at(id, count - 1) }
+}
+
+spec fn has_work_left(formula: Formula, rest: [Instruction], counts: [Int]) -> Bool {
+  every work: Instruction {
+    if work is not :copy(_) | :rotate {
+      rest.count_of(work) + times_needed(formula, work, counts)
+        == times_needed(formula, work, use_counts_of(formula))
+    }
+  }
+}
+
+proof fn tally_at_start(formula: Formula) {
+  claim is_tally(formula, use_counts_of(formula), [formula.root])
+
+  prove every id in 0..formula.nodes.size {
+    formula.use_count(id)
+      == pending_uses(formula, use_counts_of(formula), id + 1, id)
+        + if id == formula.root { 1 } else { 0 }
+  } by {
+    pending_at_start(formula, id + 1, id)
+  }
+}
+
+proof fn pending_at_start(formula: Formula, first: Int, id: Int) {
+  require first >= 0
+  decreases formula.nodes.size - first
+  claim formula.uses_from(first, id)
+    == pending_uses(formula, use_counts_of(formula), first, id)
+      + if id == formula.root { 1 } else { 0 }
+
+  if first < formula.nodes.size { pending_at_start(formula, first + 1, id) }
+}
+
+// Lowering a count to zero withdraws that node's uses of its operands.
+proof fn pending_after_use(formula: Formula, counts: [Int], used: NodeId, first: Int, id: Int) {
+  require counts.size == formula.nodes.size, used < counts.size, first >= 0
+  decreases counts.size - first
+  claim pending_uses(formula, counts.with_item_at(used, counts[used] - 1), first, id)
+    == pending_uses(formula, counts, first, id)
+      - if counts[used] == 1 and first <= used {
+        formula.nodes[used].operands().count_of(id)
+      } else {
+        0
+      }
+
+  if first < counts.size { pending_after_use(formula, counts, used, first + 1, id) }
+}
+
+proof fn tally_back(
+  formula: Formula,
+  first: Instruction,
+  before: [Int],
+  after: [Int],
+  queue: [NodeId],
+  id: NodeId,
+) {
+  require produces(formula, first, queue, id), is_counted(formula, first, before, after, id)
+  require is_tally(formula, before, queue[first.takes()..] + [id])
+  claim is_tally(formula, after, queue)
+
+  prove before[id] >= 1
+  prove every other in 0..after.size {
+    after[other]
+      == queue.count(each => each == other) + pending_uses(formula, after, other + 1, other)
+  } by {
+    pending_after_use(formula, before, id, other + 1, other)
+  }
+}
+
+proof fn work_back(
+  formula: Formula,
+  first: Instruction,
+  rest: [Instruction],
+  before: [Int],
+  after: [Int],
+  queue: [NodeId],
+  id: NodeId,
+) {
+  require produces(formula, first, queue, id), is_counted(formula, first, before, after, id)
+  require is_tally(formula, before, queue[first.takes()..] + [id])
+  require has_work_left(formula, rest, before)
+  claim has_work_left(formula, [first] + rest, after)
+
+  prove before[id] >= 1
+
+  if first is not :rotate {
+    prove every work: Instruction {
+      times_needed(formula, work, after)
+        == times_needed(formula, work, before)
+          - if work == first and first is not :copy(_) { 1 } else { 0 }
+    } by {
+      times_after_use(formula, work, before, id)
+    }
+  }
+}
+
+proof fn times_after_use(formula: Formula, work: Instruction, counts: [Int], id: NodeId) {
+  require counts.size == formula.nodes.size, id < counts.size, counts[id] >= 1
+
+  spec node = formula.nodes[id]
+  claim times_needed(formula, work, counts.with_item_at(id, counts[id] - 1))
+    == times_needed(formula, work, counts)
+      - if computes(work, node) and (counts[id] == 1 or node is :number(_)) { 1 } else { 0 }
+}
+
+proof fn tally_at_end(formula: Formula, counts: [Int]) {
+  require is_tally(formula, counts, [])
+  claim every count in counts { count == 0 }
+
+  nothing_pending(formula, counts, [], 0)
+}
+
+// Nothing from `first` on is needed any more, unless the queue has one of those nodes.
+proof fn nothing_pending(formula: Formula, counts: [Int], queue: [NodeId], first: Int) {
+  require is_tally(formula, counts, queue), first >= 0, every id in queue { id < first }
+  decreases counts.size - first
+  claim every id in first..counts.size { counts[id] == 0 }
+  claim every id: Int { pending_uses(formula, counts, first, id) == 0 }
+
+  if first < counts.size { nothing_pending(formula, counts, queue, first + 1) }
+}
