@@ -23,6 +23,9 @@ pub fn compile(formula: Formula) -> Program {
     }
   }
 
+  // The levels cover the program, and each takes exactly the row that the one before it left.
+  claim are_levels(result.instructions, result.level_sizes, 0)
+
   var use_counts = count_uses(formula), operands = Row.new(formula.nodes.size)
   var instructions = Deque<Instruction>(), level_sizes = Deque<Size>()
   var results: List<NodeId> = [formula.root]
@@ -32,7 +35,9 @@ pub fn compile(formula: Formula) -> Program {
     invariant outcome_from(formula, instructions.items(), results) == formula.value()
     invariant is_tally(formula, use_counts, results)
     invariant has_work_left(formula, instructions.items(), use_counts)
+    invariant are_levels(instructions.items(), level_sizes.items(), results.size)
 
+    spec later_levels = instructions.items()
     for at, id in reverse results {
       // Partway through a level, the queue has the operands still to be taken and the results so
       // far.
@@ -40,6 +45,9 @@ pub fn compile(formula: Formula) -> Program {
         == formula.value()
       invariant is_tally(formula, use_counts, operands.ids.items() + results[..at])
       invariant has_work_left(formula, instructions.items(), use_counts)
+      invariant instructions.size == results.size - at + later_levels.size
+      invariant instructions.items()[results.size - at..] == later_levels
+      invariant takes_row(instructions.items()[..results.size - at], operands.ids.size)
 
       spec counts_after = use_counts
       spec queue_after = operands.ids.items() + results[..at + 1]
@@ -66,6 +74,20 @@ pub fn compile(formula: Formula) -> Program {
 
   proof tally_at_end(formula, use_counts)
   Program { instructions: instructions.into_list(), level_sizes: level_sizes.into_list() }
+}
+
+// Whether these are the sizes of levels that take a row of `queued` values down to the answer.
+pub spec fn are_levels(program: [Instruction], sizes: [Size], queued: Int) -> Bool {
+  size = sizes.first() else return program.is_empty() and queued == 1
+  0 < size <= program.size
+    and takes_row(program[..size], queued)
+    and are_levels(program[size..], sizes[1..], size)
+}
+
+// Whether a level takes the whole row, and reads nothing past its end.
+pub spec fn takes_row(level: [Instruction], row_size: Int) -> Bool {
+  first = level.first() else return row_size == 0
+  first.needs() <= row_size and takes_row(level[1..], row_size - first.takes())
 }
 
 // How many times an instruction has to appear, if each node has this many uses to supply.
