@@ -12,6 +12,9 @@ part proofs/compiler
 pub data Program { instructions: List<Instruction>, level_sizes: List<Size> }
 
 pub fn compile(formula: Formula) -> Program {
+  claim terminates
+  claim never panics
+
   // The program gives the formula's value, and has no answer if the formula has none.
   claim outcome(result.instructions, []) == formula.value()
 
@@ -31,43 +34,65 @@ pub fn compile(formula: Formula) -> Program {
   var results: List<NodeId> = [formula.root]
   proof tally_at_start(formula)
   while not results.is_empty() {
-    invariant operands.ids.items().is_empty()
-    invariant outcome_from(formula, instructions.items(), results) == formula.value()
-    invariant is_tally(formula, use_counts, results)
-    invariant has_work_left(formula, instructions.items(), use_counts)
+    decreases use_counts.sum()
+    invariant operands.ids.items().is_empty() and operands.distances.size == formula.nodes.size
+    invariant is_on_track(formula, instructions.items(), use_counts, results)
     invariant are_levels(instructions.items(), level_sizes.items(), results.size)
 
     spec later_levels = instructions.items()
+    spec uses_left = use_counts.sum()
     for at, id in reverse results {
       // Partway through a level, the queue has the operands still to be taken and the results so
       // far.
-      invariant outcome_from(formula, instructions.items(), operands.ids.items() + results[..at])
-        == formula.value()
-      invariant is_tally(formula, use_counts, operands.ids.items() + results[..at])
-      invariant has_work_left(formula, instructions.items(), use_counts)
-      invariant instructions.size == results.size - at + later_levels.size
-      invariant instructions.items()[results.size - at..] == later_levels
-      invariant takes_row(instructions.items()[..results.size - at], operands.ids.size)
+      invariant is_on_track(
+        formula,
+        instructions.items(),
+        use_counts,
+        operands.ids.items() + results[..at],
+      )
+      invariant operands.distances.size == formula.nodes.size
+      invariant has_part_of_level(
+        instructions.items(),
+        later_levels,
+        results.size - at,
+        operands.ids.size,
+      )
+      invariant has_supplied_or_rotated(
+        use_counts,
+        uses_left,
+        operands.ids.items(),
+        results.size - at,
+      )
 
-      spec counts_after = use_counts
-      spec queue_after = operands.ids.items() + results[..at + 1]
+      spec counts = use_counts
+      spec row = operands.ids.items()
+      proof queued_is_counted(formula, counts, row + results[..at + 1], id)
       instruction = instruction_for(formula, id, edit use_counts, edit operands)
       spec queue = operands.ids.items() + results[..at]
-      prove queue_after == queue[instruction.takes()..] + [id]
-      proof step_back(formula, instruction, instructions.items(), queue, id)
-      proof tally_back(formula, instruction, counts_after, use_counts, queue, id)
-      proof work_back(
+      prove row + results[..at + 1] == queue[instruction.takes()..] + [id]
+      proof stays_on_track(
         formula,
         instruction,
         instructions.items(),
-        counts_after,
+        counts,
         use_counts,
         queue,
+        id,
+      )
+      proof progress_back(
+        formula,
+        instruction,
+        counts,
+        use_counts,
+        uses_left,
+        operands.ids.items(),
+        results.size - at - 1,
         id,
       )
       instructions.push_front(instruction)
     }
 
+    proof some_value_is_ready(formula, use_counts, operands.ids.items())
     level_sizes.push_front(results.size)
     results = operands.take_all()
   }
@@ -125,6 +150,11 @@ fn instruction_for(
   edit use_counts: [Int],
   edit operands: Row,
 ) -> Instruction {
+  proved require formula.nodes.size == use_counts.size == operands.distances.size
+  proved require id < use_counts.size and use_counts[id] >= 1
+  claim never panics
+  claim operands.distances.size == formula.nodes.size
+  claim if result is :rotate { not (old operands).ids.items().has(id) }
   claim produces(formula, result, operands.ids.items(), id)
   claim operands.ids.items()[result.takes()..] == (old operands).ids.items()
   claim is_counted(formula, result, old use_counts, use_counts, id)
@@ -159,12 +189,14 @@ fn instruction_for(
 
 // Counts each value's uses, leaving out those in definitions that the answer doesn't depend on.
 fn count_uses(formula: Formula) -> List<Int> {
+  claim never panics
   claim result == use_counts_of(formula)
 
   var counts = List.filled(formula.nodes.size, 0)
   counts[formula.root] = 1
   for id, node in reverse formula.nodes {
     invariant counts.size == formula.nodes.size
+    invariant every count in counts { 0 <= count <= 1 + 2 * (counts.size - id) }
     invariant every other in 0..counts.size {
       counts[other] == formula.uses_from(max(id, other + 1), other)
     }
@@ -189,10 +221,15 @@ type Row {
   // How far from the back each value was last put. It's never cleared, so a lookup checks it.
   distances: List<Size>,
 }
+  claim every id in @ids.items() {
+    id < @distances.size and @ids.items().get(@ids.size - @distances[id]) == id
+  }
 
 fn Row.new(node_count: Size) -> Row { Row { ids: Deque(), distances: List.filled(node_count, 0) } }
 
 fn Row.push_front(edit self, id: NodeId) {
+  proved require id < @distances.size
+
   @ids.push_front(id)
   @distances[id] = @ids.size
 }

@@ -1,6 +1,47 @@
-// Why a compiled program gives its formula's value. A queue here is a list of nodes, which stands
-// for a queue of their values.
+// Why `compile` keeps its claims. A queue here is a list of nodes, which stands for a queue of
+// their values. The compiler works backward, so `rest` is the end of the program, and `before` and
+// `after` are the counts of uses before and after it picks the instruction that precedes `rest`.
 part of compiler
+
+// Whether `rest` finishes the formula from this queue, and the counts say just what's left to pick.
+spec fn is_on_track(formula: Formula, rest: [Instruction], counts: [Int], queue: [NodeId]) -> Bool {
+  outcome_from(formula, rest, queue) == formula.value()
+    and is_tally(formula, counts, queue)
+    and has_work_left(formula, rest, counts)
+}
+
+proof fn stays_on_track(
+  formula: Formula,
+  first: Instruction,
+  rest: [Instruction],
+  before: [Int],
+  after: [Int],
+  queue: [NodeId],
+  id: NodeId,
+) {
+  require produces(formula, first, queue, id), is_counted(formula, first, before, after, id)
+  require is_on_track(formula, rest, before, queue[first.takes()..] + [id])
+  claim is_on_track(formula, [first] + rest, after, queue)
+
+  step_back(formula, first, rest, queue, id)
+  tally_back(formula, first, before, after, queue, id)
+  work_back(formula, first, rest, before, after, queue, id)
+}
+
+// Whether `rest` is the last `size` instructions of a level, which take a row, and then `later`.
+spec fn has_part_of_level(
+  rest: [Instruction],
+  later: [Instruction],
+  size: Int,
+  row_size: Int,
+) -> Bool {
+  size >= 0
+    and rest.size == size + later.size
+    and rest[size..] == later
+    and takes_row(rest[..size], row_size)
+}
+
+// ## The answer
 
 spec fn all_have_values(formula: Formula, queue: [NodeId]) -> Bool {
   every id in queue { formula.value_of(id) is not none }
@@ -61,9 +102,11 @@ spec fn pending_uses(formula: Formula, counts: [Int], first: Int, id: Int) -> In
 
 // Each count is the value's places in the queue, plus its uses by what's still to be computed.
 spec fn is_tally(formula: Formula, counts: [Int], queue: [NodeId]) -> Bool {
-  counts.size == formula.nodes.size and every id in 0..counts.size {
-    counts[id] == queue.count(each => each == id) + pending_uses(formula, counts, id + 1, id)
-  }
+  counts.size == formula.nodes.size
+    and (every id in queue { id < counts.size })
+    and every id in 0..counts.size {
+      counts[id] == queue.count(each => each == id) + pending_uses(formula, counts, id + 1, id)
+    }
 }
 
 // Whether picking the instruction for `id` takes the counts from `before` to `after`.
@@ -199,4 +242,56 @@ proof fn nothing_pending(formula: Formula, counts: [Int], queue: [NodeId], first
   claim every id: Int { pending_uses(formula, counts, first, id) == 0 }
 
   if first < counts.size { nothing_pending(formula, counts, queue, first + 1) }
+}
+
+// ## Every level makes progress
+
+// Whether each of the row's values is there just once, and has another use still to come.
+spec fn are_all_waiting(row: [NodeId], counts: [Int]) -> Bool {
+  every id in row {
+    id < counts.size and counts[id] > 1 and row.count(each => each == id) == 1
+  }
+}
+
+// Whether a level has lowered the total of the counts, or else has only rotated `size` values.
+spec fn has_supplied_or_rotated(counts: [Int], total: Int, row: [NodeId], size: Int) -> Bool {
+  counts.sum() < total
+    or (counts.sum() == total and row.size == size and are_all_waiting(row, counts))
+}
+
+proof fn progress_back(
+  formula: Formula,
+  first: Instruction,
+  before: [Int],
+  after: [Int],
+  total: Int,
+  row: [NodeId],
+  size: Int,
+  id: NodeId,
+) {
+  require produces(formula, first, row, id), is_counted(formula, first, before, after, id)
+  require has_supplied_or_rotated(before, total, row[first.takes()..], size)
+  require if first is :rotate { not row[1..].has(id) }
+  claim has_supplied_or_rotated(after, total, row, size + 1)
+
+  if first is :rotate {
+    prove row == [id] + row[1..]
+    prove row[1..].count(each => each == id) == 0
+  }
+}
+
+proof fn queued_is_counted(formula: Formula, counts: [Int], queue: [NodeId], id: NodeId) {
+  require is_tally(formula, counts, queue), queue.has(id)
+  claim id < counts.size and counts[id] >= 1
+}
+
+// The latest node in a row has no user that's still to be computed, so it doesn't have to wait.
+proof fn some_value_is_ready(formula: Formula, counts: [Int], row: [NodeId]) {
+  require is_tally(formula, counts, row), row.size <= 1 << 48
+  claim row.is_empty() or not are_all_waiting(row, counts)
+  claim counts.sum() >= 0
+
+  prove every count in counts { count >= 0 }
+
+  if row.max() is some(latest) { nothing_pending(formula, counts, row, latest + 1) }
 }
