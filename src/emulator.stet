@@ -4,7 +4,7 @@ import ./encoding
 import ./formula { Formula }
 import ./instruction { Instruction }
 import ./issue { peak_length }
-import ./machine { Cycle, Faulted, Finish, Machine, QueueTooSmall }
+import ./machine { Cycle, Faulted, Finish, Machine, QueueTooSmall, is_first_fault, steps_of }
 
 pub fn emulate(formula: Formula, capacity: Int) fails QueueTooSmall | Faulted {
   // The answer equals direct evaluation, and the machine only faults if that would too.
@@ -19,6 +19,15 @@ pub fn emulate(formula: Formula, capacity: Int) fails QueueTooSmall | Faulted {
     } else {
       peak_length(compiled.instructions, 0) <= capacity
     }
+  }
+
+  // The cycles that are printed are those of the compiled program, with none left out.
+  spec instructions = compiler.compile(formula).instructions
+  spec steps = steps_of(instructions, [], 1)
+  claim before print_cycle(cycle) { steps.get(print_cycle.calls.size) == cycle.step() }
+  claim print_cycle.calls.size == if fails QueueTooSmall(_) { 0 } else { steps.size }
+  claim if fails Faulted(faulted) {
+    faulted.cycle == steps.size + 1 and is_first_fault(instructions, [], faulted)
   }
 
   program = compiler.compile(formula)

@@ -2,7 +2,7 @@
 import ./arithmetic { Fault, Operator }
 import ./encoding
 import ./instruction { Instruction, outcome, queue_after, run_in_two_parts }
-import ./issue { peak_length, taken_by }
+import ./issue { group_size, peak_length, taken_by }
 
 // A completed cycle, with the queue that it left, front first.
 pub data Cycle { number: Int, issued: [Instruction], queue: [Int] }
@@ -11,6 +11,37 @@ pub data Finish { answer: Int, cycle_count: Int, greatest_length: Size }
 
 pub data QueueTooSmall { needed: Size }
 pub data Faulted { cycle: Int, instruction: Instruction, fault: Fault }
+
+// What a cycle does, for claims.
+pub spec data Step { number: Int, issued: [Instruction], queue: [Int] }
+
+// The cycles that a program completes from this queue, if the first has this number. Each issues
+// all that it can, and leaves the queue that its instructions would if they ran one at a time.
+pub spec fn steps_of(program: [Instruction], queue: [Int], number: Int) -> [Step] {
+  size = group_size(program, queue.size)
+  if size == 0 { return [] }
+  next = queue_after(program[..size], queue) else return []
+  [Step { number, issued: program[..size], queue: next }]
+    + steps_of(program[size..], next, number + 1)
+}
+
+pub spec fn Cycle.step(self) -> Step { Step { number: @number, issued: @issued, queue: @queue } }
+
+// Whether this is the first instruction to fault when they run one at a time, and this is why.
+pub spec fn is_first_fault(program: [Instruction], queue: [Int], faulted: Faulted) -> Bool {
+  first = program.first() else return false
+  appended = first.appends(queue)
+    else return faulted.instruction == first and faulted.fault == fault_of(first, queue)
+  is_first_fault(program[1..], queue[first.takes()..] + [appended], faulted)
+}
+
+pub spec fn fault_of(instruction: Instruction, queue: [Int]) -> Fault {
+  if instruction is :binary(:div | :rem) and queue.get(1) == 0 {
+    :division_by_zero
+  } else {
+    :overflow
+  }
+}
 
 // A machine with a program loaded. It decodes the whole program once, as it loads it.
 pub type Machine { pub readonly program: List<Instruction>, pub readonly capacity: Int }
@@ -48,17 +79,33 @@ pub fn Machine.run(self, watch: fn(Cycle)) -> Finish fails Faulted {
   claim if succeeds { result.greatest_length == peak_length(@program, 0) }
   claim before show_cycle(cycle, _) { cycle.queue.size <= @capacity }
 
+  // Every cycle that's completed is shown, once and in order, and a fault is in the one after.
+  spec steps = steps_of(@program, [], 1)
+  claim before show_cycle(cycle, _) { steps.get(show_cycle.calls.size) == cycle.step() }
+  claim show_cycle.calls.size == steps.size
+  claim if succeeds { result.cycle_count == steps.size }
+  claim if fails Faulted(faulted) {
+    faulted.cycle == steps.size + 1 and is_first_fault(@program, [], faulted)
+  }
+
   var queue = List<Int>(), next = 0, cycle_count = 0, greatest_length: Size = 0
   while next < @program.size {
     invariant 0 <= next <= @program.size and queue.size <= greatest_length
     invariant outcome(@program[next..], queue) == outcome(@program, [])
     invariant peak_length(@program, 0)
       == max(greatest_length, peak_length(@program[next..], queue.size))
+    invariant every faulted: Faulted {
+      is_first_fault(@program[next..], queue, faulted) == is_first_fault(@program, [], faulted)
+    }
+
+    invariant cycle_count == show_cycle.calls.size and cycle_count <= steps.size
+    invariant steps[cycle_count..] == steps_of(@program[next..], queue, cycle_count + 1)
 
     group = issue.next_group(@program[next..], queue.size)
     if group.size == 0 { panic("an instruction's operands will never be queued") }
     issued = @program[next..next + group.size]
     proof run_in_two_parts(@program[next..], group.size, queue)
+    proof fault_in_two_parts(@program[next..], group.size, queue)
     cycle_count += 1
     queue = run_cycle(cycle_count, issued, queue)
     next += group.size
@@ -82,10 +129,18 @@ fn run_cycle(cycle: Int, issued: [Instruction], queue: [Int]) -> List<Int> fails
     queue_after(issued, queue) is none
   }
 
+  claim if fails Faulted(faulted) {
+    faulted.cycle == cycle and is_first_fault(issued, queue, faulted)
+  }
+
   var results = List<Int>(), front = 0
   for at, instruction in issued {
     invariant front == taken_by(issued[..at]) and 0 <= front <= queue.size and results.size == at
     invariant queue_after(issued, queue) == queue_after(issued[at..], queue[front..] + results)
+    invariant every faulted: Faulted {
+      is_first_fault(issued[at..], queue[front..] + results, faulted)
+        == is_first_fault(issued, queue, faulted)
+    }
 
     value = execute(instruction, queue[front..]) catch fault {
       fail Faulted { cycle, instruction, fault }
@@ -106,6 +161,7 @@ fn execute(instruction: Instruction, queue: [Int]) -> Int fails Fault {
   }
 
   claim instruction.needs() <= queue.size
+  claim if fails fault { fault == fault_of(instruction, queue) }
 
   match instruction {
     :load(number) => number
@@ -113,5 +169,21 @@ fn execute(instruction: Instruction, queue: [Int]) -> Int fails Fault {
     :rotate => queue[0]
     :negate => Operator.sub.apply(0, queue[0])
     :binary(operator) => operator.apply(queue[0], queue[1])
+  }
+}
+
+proof fn fault_in_two_parts(program: [Instruction], split: Int, queue: [Int]) {
+  require 0 <= split <= program.size
+  claim every faulted: Faulted {
+    is_first_fault(program, queue, faulted)
+      == if queue_after(program[..split], queue) is some(middle) {
+        is_first_fault(program[split..], middle, faulted)
+      } else {
+        is_first_fault(program[..split], queue, faulted)
+      }
+  }
+
+  if split > 0 and program[0].appends(queue) is some(appended) {
+    fault_in_two_parts(program[1..], split - 1, queue[program[0].takes()..] + [appended])
   }
 }
