@@ -1,10 +1,13 @@
 // Takes a formula through the compiler and the machine, and prints what happens.
+import io
 import ./compiler
-import ./encoding
+import ./encoding { bytes_of }
 import ./formula { Formula }
-import ./instruction { Instruction }
+import ./instruction { Instruction, text_of }
 import ./issue { peak_length }
 import ./machine { Cycle, Faulted, Finish, Machine, QueueTooSmall, is_first_fault, steps_of }
+
+part proofs/emulator
 
 pub fn emulate(formula: Formula, capacity: Int) fails QueueTooSmall | Faulted {
   // The answer equals direct evaluation, and the machine only faults if that would too.
@@ -30,6 +33,27 @@ pub fn emulate(formula: Formula, capacity: Int) fails QueueTooSmall | Faulted {
     faulted.cycle == steps.size + 1 and is_first_fault(instructions, [], faulted)
   }
 
+  // Before them comes its listing, and after them its totals. Nothing else is printed.
+  claim print_listing.calls.size == if fails QueueTooSmall(_) { 0 } else { 1 }
+  claim before print_listing(listed, level_sizes) {
+    listed == instructions
+      and level_sizes == compiler.compile(formula).level_sizes
+      and print_cycle never called
+  }
+
+  claim print_summary.calls.size == if succeeds { 1 } else { 0 }
+  claim before print_summary(finish, code_size, loaded) {
+    print_listing called
+      and print_cycle.calls.size == steps.size
+      and finish.cycle_count == steps.size
+      and finish.greatest_length == peak_length(instructions, 0)
+      and code_size == instructions.flat_map(bytes_of).size
+      and loaded.program == instructions
+      and loaded.capacity == capacity
+  }
+
+  claim never uses Console except [print_listing, print_cycle, print_summary]
+
   program = compiler.compile(formula)
   code = encoding.encode(program.instructions)
   machine = Machine.load(code, capacity)
@@ -39,39 +63,91 @@ pub fn emulate(formula: Formula, capacity: Int) fails QueueTooSmall | Faulted {
 }
 
 fn print_listing(instructions: [Instruction], level_sizes: [Size]) {
+  claim io.printed() == listing(instructions, level_sizes)
+
   print_listing_row("level", "address", "instruction", "bytes")
   var start = 0, address = 0
   for level, size in level_sizes {
-    for at, instruction in instructions[start..start + size] {
-      bytes = encoding.encode([instruction])
-      label = if at == 0 { "{level + 1}" } else { "" }
-      print_listing_row(
-        label,
-        address.hex(4),
-        "{instruction}",
-        bytes.map(byte => byte.hex(2)).join(" "),
-      )
-      address += bytes.size
-    }
+    invariant 0 <= start <= instructions.size and address >= 0
+    invariant io.printed() is some(out)
+      and out
+          + rows_of_levels(instructions[start..], level_sizes[level..], level + 1, address)
+          + "\n"
+        == listing(instructions, level_sizes)
 
+    print_level(instructions[start..start + size], level + 1, edit address)
     start += size
   }
 
   Console.print("")
 }
 
+fn print_level(instructions: [Instruction], number: Int, edit address: Int) {
+  proved require address >= 0
+  spec rows = rows_of_level(instructions, signed_decimal(number), old address)
+  claim io.printed() == rows
+  claim address == old address + instructions.flat_map(bytes_of).size
+
+  for at, instruction in instructions {
+    invariant address == old address + instructions[..at].flat_map(bytes_of).size
+    invariant io.printed() is some(out)
+      and out + rows_of_level(
+        instructions[at..],
+        if at == 0 { signed_decimal(number) } else { "" },
+        address,
+      ) == rows
+
+    bytes = encoding.encode([instruction])
+    label = if at == 0 { "{number}" } else { "" }
+    prove bytes == bytes_of(instruction)
+    print_listing_row(
+      label,
+      address.hex(4),
+      "{instruction}",
+      bytes.map(byte => byte.hex(2)).join(" "),
+    )
+    address += bytes.size
+  }
+}
+
 fn print_listing_row(level: Str, address: Str, instruction: Str, bytes: Str) {
+  claim io.printed() == row(level, address, instruction, bytes)
+
   Console.print("{level.pad_start(5)}  {address.pad_end(7)}  {instruction.pad_end(12)}  {bytes}")
 }
 
 fn print_cycle(cycle: Cycle) {
+  claim io.printed() == cycle_lines(cycle.step())
+
   label = "cycle {cycle.number}"
   issued = cycle.issued.map(instruction => "{instruction}").join(", ")
+  prove issued == cycle.issued.map(text_of).join(", ")
+  prove "queue".pad_start(label.size) == repeated_byte(' ', label.size - 5) + "queue"
   Console.print("{label}  {issued}")
-  Console.print("{"queue".pad_start(label.size)}  {cycle.queue}")
+  var line = "{"queue".pad_start(label.size)}  ["
+  add_values(edit line, cycle.queue)
+  line.add("]")
+  Console.print(line)
+}
+
+// A proof can't see what "{values}" writes.
+fn add_values(edit line: Text, values: [Int]) {
+  claim line == old line + values.map(value => signed_decimal(value)).join(", ")
+
+  for at, value in values {
+    invariant line == old line + values[..at].map(each => signed_decimal(each)).join(", ")
+
+    if at > 0 { line.add(", ") }
+    line.add_int(value)
+  }
 }
 
 fn print_summary(finish: Finish, code_size: Int, machine: Machine) {
+  claim io.printed() == summary_lines(
+    finish.answer, code_size, machine.program.size, finish.cycle_count, finish.greatest_length,
+    machine.capacity,
+  )
+
   Console.print("")
   Console.print("answer: {finish.answer}")
   Console.print(

@@ -54,11 +54,18 @@ fn opcode_of(instruction: Instruction) -> u8 {
   }
 }
 
+// The bytes that README.md gives for an instruction.
 pub spec fn bytes_of(instruction: Instruction) -> List<u8> {
-  [opcode_of(instruction)] + match instruction {
-    :load(number) => leb128.signed_encoding(number)
-    :copy(place) => leb128.signed_encoding(place)
-    :rotate | :negate | :binary(_) => []
+  match instruction {
+    :load(number) => [0x01] + leb128.signed_encoding(number)
+    :copy(place) => [0x02] + leb128.signed_encoding(place)
+    :rotate => [0x03]
+    :negate => [0x04]
+    :binary(:add) => [0x10]
+    :binary(:sub) => [0x11]
+    :binary(:mul) => [0x12]
+    :binary(:div) => [0x13]
+    :binary(:rem) => [0x14]
   }
 }
 

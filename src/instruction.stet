@@ -10,6 +10,8 @@ pub type Instruction =
 
 pub Instruction is Shown {
   fn text(self) -> Text {
+    claim result == text_of(self)
+
     match self {
       :load(number) => "load {number}"
       :copy(place) => "copy {place}"
@@ -17,6 +19,21 @@ pub Instruction is Shown {
       :negate => "neg"
       :binary(operator) => operator.name
     }
+  }
+}
+
+// The text that README.md gives for an instruction.
+pub spec fn text_of(instruction: Instruction) -> [u8] {
+  match instruction {
+    :load(number) => "load " + signed_decimal(number)
+    :copy(place) => "copy " + signed_decimal(place)
+    :rotate => "rotate"
+    :negate => "neg"
+    :binary(:add) => "add"
+    :binary(:sub) => "sub"
+    :binary(:mul) => "mul"
+    :binary(:div) => "div"
+    :binary(:rem) => "rem"
   }
 }
 
