@@ -4,7 +4,7 @@
 // new row. The compiler works backward from the last row, which is just the answer. It picks an
 // instruction to append each value of a row, and their operands, in order, are the row before.
 import ./formula { Formula, Node, NodeId }
-import ./instruction { Instruction, outcome }
+import ./instruction { Instruction, leaves_one_value, outcome }
 
 part proofs/compiler
 
@@ -28,6 +28,7 @@ pub fn compile(formula: Formula) -> Program {
 
   // The levels cover the program, and each takes exactly the row that the one before it left.
   claim are_levels(result.instructions, result.level_sizes, 0)
+  claim leaves_one_value(result.instructions, 0)
 
   var use_counts = count_uses(formula), operands = Row.new(formula.nodes.size)
   var instructions = Deque<Instruction>(), level_sizes = Deque<Size>()
@@ -103,6 +104,8 @@ pub fn compile(formula: Formula) -> Program {
 
 // Whether these are the sizes of levels that take a row of `queued` values down to the answer.
 pub spec fn are_levels(program: [Instruction], sizes: [Size], queued: Int) -> Bool {
+  claim if result { sizes.sum() == program.size }
+
   size = sizes.first() else return program.is_empty() and queued == 1
   0 < size <= program.size
     and takes_row(program[..size], queued)

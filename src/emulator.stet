@@ -10,6 +10,8 @@ import ./machine { Cycle, Faulted, Finish, Machine, QueueTooSmall, is_first_faul
 part proofs/emulator
 
 pub fn emulate(formula: Formula, capacity: Int) fails QueueTooSmall | Faulted {
+  claim never panics
+
   // The answer equals direct evaluation, and the machine only faults if that would too.
   claim before print_summary(finish, _, _) { formula.value() == finish.answer }
   claim if succeeds { print_summary called }
@@ -63,12 +65,16 @@ pub fn emulate(formula: Formula, capacity: Int) fails QueueTooSmall | Faulted {
 }
 
 fn print_listing(instructions: [Instruction], level_sizes: [Size]) {
+  proved require level_sizes.sum() == instructions.size
+  proved require instructions.flat_map(bytes_of).size <= Int.max_value()
+  claim never panics
   claim io.printed() == listing(instructions, level_sizes)
 
   print_listing_row("level", "address", "instruction", "bytes")
   var start = 0, address = 0
   for level, size in level_sizes {
-    invariant 0 <= start <= instructions.size and address >= 0
+    invariant start == level_sizes[..level].sum() and 0 <= start <= instructions.size
+    invariant address == instructions[..start].flat_map(bytes_of).size
     invariant io.printed() is some(out)
       and out
           + rows_of_levels(instructions[start..], level_sizes[level..], level + 1, address)
@@ -83,7 +89,8 @@ fn print_listing(instructions: [Instruction], level_sizes: [Size]) {
 }
 
 fn print_level(instructions: [Instruction], number: Int, edit address: Int) {
-  proved require address >= 0
+  proved require 0 <= address <= Int.max_value() - instructions.flat_map(bytes_of).size
+  claim never panics
   spec rows = rows_of_level(instructions, signed_decimal(number), old address)
   claim io.printed() == rows
   claim address == old address + instructions.flat_map(bytes_of).size

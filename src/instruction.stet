@@ -83,6 +83,12 @@ pub spec fn outcome(program: [Instruction], queue: [Int]) -> Int? {
   if last.size == 1 { last[0] } else { none }
 }
 
+// Whether every instruction finds its operands and one value is left, whatever the values are.
+pub spec fn leaves_one_value(program: [Instruction], queued: Int) -> Bool {
+  first = program.first() else return queued == 1
+  first.needs() <= queued and leaves_one_value(program[1..], queued - first.takes() + 1)
+}
+
 pub proof fn run_in_two_parts(program: [Instruction], split: Int, queue: [Int]) {
   require 0 <= split <= program.size
   claim if queue_after(program[..split], queue) is some(middle) {

@@ -1,6 +1,6 @@
 // Decides which instructions share a cycle. That depends on how many values are queued and not on
 // what they are, so the capacity that a program needs is known before it runs.
-import ./instruction { Instruction }
+import ./instruction { Instruction, leaves_one_value }
 
 // The instructions of one cycle: how many there are, and how many values they take between them.
 pub data Group { size: Size, takes: Size }
@@ -63,4 +63,13 @@ pub spec fn peak_length(program: [Instruction], queued: Int) -> Int {
   size = group_size(program, queued)
   if size == 0 { return queued }
   max(queued, peak_length(program[size..], queued - taken_by(program[..size]) + size))
+}
+
+pub proof fn leaves_one_after(program: [Instruction], split: Int, queued: Int) {
+  require 0 <= split <= program.size and leaves_one_value(program, queued)
+  claim leaves_one_value(program[split..], queued - taken_by(program[..split]) + split)
+
+  if split > 0 {
+    leaves_one_after(program[1..], split - 1, queued - program[0].takes() + 1)
+  }
 }

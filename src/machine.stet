@@ -1,7 +1,7 @@
 // The processor, which runs a program one cycle at a time.
 import ./arithmetic { Fault, Operator }
 import ./encoding
-import ./instruction { Instruction, outcome, queue_after, run_in_two_parts }
+import ./instruction { Instruction, leaves_one_value, outcome, queue_after, run_in_two_parts }
 import ./issue { group_size, peak_length, taken_by }
 
 // A completed cycle, with the queue that it left, front first.
@@ -49,6 +49,10 @@ pub type Machine { pub readonly program: List<Instruction>, pub readonly capacit
 
 // The code has to come from `encoding.encode`.
 pub fn Machine.load(code: [u8], capacity: Int) -> Machine fails QueueTooSmall {
+  proved require any original: List<Instruction> { code == original.flat_map(encoding.bytes_of) }
+  claim terminates
+  claim never panics
+
   // An encoded program is loaded as it was, or else refused because it needs more room.
   claim every original: List<Instruction> {
     if code == original.flat_map(encoding.bytes_of) {
@@ -68,6 +72,12 @@ pub fn Machine.load(code: [u8], capacity: Int) -> Machine fails QueueTooSmall {
 
 // Shows each cycle to `watch`. The program has to supply all its own operands, and leave one value.
 pub fn Machine.run(self, watch: fn(Cycle)) -> Finish fails Faulted {
+  proved require leaves_one_value(@program, 0)
+  claim never panics
+
+  // It can't run forever, though `watch` may wait for as long as it likes.
+  claim show_cycle.calls.size <= @program.size
+
   // Issuing instructions together ends just as running them one at a time would.
   claim if succeeds {
     outcome(@program, []) == result.answer
@@ -90,7 +100,9 @@ pub fn Machine.run(self, watch: fn(Cycle)) -> Finish fails Faulted {
 
   var queue = List<Int>(), next = 0, cycle_count = 0, greatest_length: Size = 0
   while next < @program.size {
+    decreases @program.size - next
     invariant 0 <= next <= @program.size and queue.size <= greatest_length
+    invariant leaves_one_value(@program[next..], queue.size) and cycle_count <= next
     invariant outcome(@program[next..], queue) == outcome(@program, [])
     invariant peak_length(@program, 0)
       == max(greatest_length, peak_length(@program[next..], queue.size))
@@ -105,6 +117,7 @@ pub fn Machine.run(self, watch: fn(Cycle)) -> Finish fails Faulted {
     if group.size == 0 { panic("an instruction's operands will never be queued") }
     issued = @program[next..next + group.size]
     proof run_in_two_parts(@program[next..], group.size, queue)
+    proof issue.leaves_one_after(@program[next..], group.size, queue.size)
     proof fault_in_two_parts(@program[next..], group.size, queue)
     cycle_count += 1
     queue = run_cycle(cycle_count, issued, queue)

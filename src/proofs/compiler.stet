@@ -6,6 +6,7 @@ part of compiler
 // Whether `rest` finishes the formula from this queue, and the counts say just what's left to pick.
 spec fn is_on_track(formula: Formula, rest: [Instruction], counts: [Int], queue: [NodeId]) -> Bool {
   outcome_from(formula, rest, queue) == formula.value()
+    and leaves_one_value(rest, queue.size)
     and is_tally(formula, counts, queue)
     and has_work_left(formula, rest, counts)
 }
