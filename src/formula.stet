@@ -56,3 +56,45 @@ pub spec fn Node.operands(self) -> [Int] {
     :binary(_, left, right) => [left, right]
   }
 }
+
+// A formula as a tree, in which each name has been replaced by its definition.
+pub spec type Expression =
+  | number(Int)
+  | negate(Expression)
+  | binary(Operator, Expression, Expression)
+
+pub spec fn Expression.value(self) -> Int? {
+  match self {
+    :number(number) => number
+    :negate(operand) => exact(:sub, 0, try operand.value())
+    :binary(operator, left, right) => exact(operator, try left.value(), try right.value())
+  }
+}
+
+// The tree below a node. In a Formula operands come first, so the zeros are never reached.
+pub spec fn expression_of(nodes: [Node], id: Int) -> Expression {
+  decreases id
+
+  match nodes.get(id) else :number(0) {
+    :number(number) | :named_number(number) => :number(number)
+    :negate(operand) if operand < id => :negate(expression_of(nodes, operand))
+    :binary(operator, left, right) if left < id and right < id =>
+      :binary(operator, expression_of(nodes, left), expression_of(nodes, right))
+    :negate(_) | :binary(_, _, _) => :number(0)
+  }
+}
+
+pub proof fn has_value_of_expression(formula: Formula, id: NodeId) {
+  require id < formula.nodes.size
+  decreases id
+  claim formula.value_of(id) == expression_of(formula.nodes, id).value()
+
+  match formula.nodes[id] {
+    :number(_) | :named_number(_) => {}
+    :negate(operand) => has_value_of_expression(formula, operand)
+    :binary(_, left, right) => {
+      has_value_of_expression(formula, left)
+      has_value_of_expression(formula, right)
+    }
+  }
+}

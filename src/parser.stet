@@ -1,15 +1,14 @@
-// Reads a formula, such as `x = 7 - 3; x * (x + 1)`.
-//
-//   formula = { name "=" sum ";" } sum
-//   sum     = product { ("+" | "-") product }
-//   product = operand { ("*" | "/" | "%") operand }
-//   operand = number | name | "-" operand | "(" sum ")"
+// Reads a formula, such as `x = 7 - 3; x * (x + 1)`. grammar.stet has the rules.
 //
 // Unfinished operations wait in a list and not on the call stack, so there's no limit on nesting.
 import scan
 import ./arithmetic { Operator }
-import ./formula { Formula, Node, NodeId }
+import ./formula { Expression, Formula, Node, NodeId, expression_of, has_value_of_expression }
+import ./grammar { Reading, Scope, after }
 
+part proofs/parser
+
+const blanks = ascii_set(" \t\n\r\u{c}")
 const digits = ascii_set("0123456789")
 const name_characters = ascii_set_where(c => c is 'a'..='z' | 'A'..='Z' | '0'..='9' | '_')
 
@@ -30,60 +29,107 @@ table precedence(operator: Operator) -> Int {
 // Something that's waiting for the operand on its right.
 type Pending = parenthesis | negation | operation(Operator, left: NodeId)
 
+// The input is always at the start of a token, or at its end.
 type Parser {
   input: scan.Scanner,
   nodes: List<Node> = [],
   ids: Map<Node, NodeId> = Map(),
   names: Map<Text, NodeId> = Map(),
+  scope: ProofOnly<Scope> = proof_only(Scope { meanings: SpecMap() }),
 }
+  claim every id, node in @nodes { node.has_operands_before(id) }
+  claim every id, node in @nodes { node is :named_number(_) or @ids.get(node) == id }
+  claim every node, id in @ids { @nodes.get(id) == node }
+  claim has_same_names(@scope, @names, @nodes)
 
 pub fn parse(text: Str) -> Formula fails scan.ParseError {
+  // It accepts just what the grammar does, and groups it in the same way.
+  claim if grammar.meaning_of(text) is some(expression) {
+    succeeds
+      and expression_of(result.nodes, result.root) == expression
+      and result.value() == expression.value()
+  } else {
+    fails
+  }
+
+  // An operation that's repeated on the same operands has one node.
+  claim if succeeds {
+    every id, node in result.nodes { node is :named_number(_) or not result.nodes[..id].has(node) }
+  }
+
   var parser = Parser { input: scan.new(text) }
-  while parser.is_at_definition() { parser.read_definition() }
+  parser.input.skip_while(blanks)
+  while parser.is_at_definition() {
+    invariant grammar.read_formula(parser.scope, parser.input.rest) == grammar.meaning_of(text)
+
+    parser.read_definition()
+  }
+
   root = parser.read_sum()
-  if parser.input.skip_to_token() is not none {
+  if not parser.input.is_at_end() {
     fail parser.input.error("expected an operator or the end of the formula")
   }
 
-  Formula { nodes: parser.nodes, root }
+  formula = Formula { nodes: parser.nodes, root }
+  proof has_value_of_expression(formula, root)
+  formula
 }
 
 fn Parser.is_at_definition(self) -> Bool {
+  claim result == grammar.is_definition(@input.rest)
+
   var ahead = copy @input
-  first = ahead.skip_to_token() else return false
-  not first.is_digit() and not ahead.eat_word(name_characters).is_empty() and ahead.eat_token("=")
+  first = ahead.peek_byte() else return false
+  not first.is_digit() and not eat_word(edit ahead).is_empty() and eat_symbol(edit ahead, "=")
 }
 
 fn Parser.read_definition(edit self) {
-  start = @token_start()
-  name: Text = @input.eat_word(name_characters)
+  proved require grammar.is_definition(@input.rest)
+  spec whole = grammar.read_formula(old @scope, old @input.rest)
+  claim whole == if succeeds { grammar.read_formula(@scope, @input.rest) } else { none }
+
+  start = @input.offset()
+  name: Text = eat_word(edit @input)
   if @names.has(name) { fail @input.error_at(start, "{name} is already defined") }
-  @input.expect_token("=")
+  _ = eat_symbol(edit @input, "=")
   var id = @read_sum()
-  if not @input.eat_token(";") {
+  if not eat_symbol(edit @input, ";") {
     fail @input.error("expected an operator, or ; and a formula")
   }
 
   if @nodes[id] is :number(number) {
+    proof adding_keeps_expressions(@nodes, :named_number(number))
     id = @nodes.size
     @nodes.push(:named_number(number))
   }
 
+  @scope = proof_only(
+    Scope { meanings: @scope.meanings.with_entry(name.bytes, expression_of(@nodes, id)) }
+  )
   @names[name] = id
 }
 
 fn Parser.read_sum(edit self) -> NodeId {
+  spec sum = grammar.read_sum(old @scope, old @input.rest)
+  claim @scope == old @scope
+  claim if succeeds { result < @nodes.size and sum == @reading(result) } else { sum is none }
+
   var pending = List<Pending>()
   var operand = @read_operand(edit pending)
   loop {
-    next = @read_operator()
+    invariant @scope == old @scope and @has_nodes(pending, operand)
+    invariant @resumed(pending, operand) == sum
+
+    next = @peek_operator()
     operand = @complete(edit pending, operand, next)
     if next is some(operator) {
+      proof operator_waits(@scope, @nodes, pending, operand, operator, @input.rest)
+      skip_symbol(edit @input)
       pending.push(:operation(operator, operand))
       operand = @read_operand(edit pending)
     } else if pending.pop() is none {
       return operand
-    } else if not @input.eat_token(")") {
+    } else if not eat_symbol(edit @input, ")") {
       fail @input.error("expected an operator or )")
     }
   }
@@ -96,8 +142,17 @@ fn Parser.complete(
   operand: NodeId,
   next: Operator?,
 ) -> NodeId {
+  proved require @has_nodes(pending, operand) and next == operator_at(@input.rest)
+  claim @scope == old @scope and @input.rest == old @input.rest and @has_nodes(pending, result)
+  claim @resumed(pending, result) == (old self).resumed(old pending, operand)
+  claim is_complete(pending, @input.rest)
+
   var right = operand
   while pending.last() is some(waiting) {
+    invariant @scope == old @scope and @input.rest == old @input.rest and @has_nodes(pending, right)
+    invariant @resumed(pending, right) == (old self).resumed(old pending, operand)
+
+    spec nodes = @nodes
     match waiting {
       :parenthesis => break
       :negation => right = @id_of(:negate(right))
@@ -108,48 +163,107 @@ fn Parser.complete(
     }
 
     _ = pending.pop()
+    proof adding_keeps_the_rest(@scope, nodes, @nodes, pending, @reading(right))
   }
 
   right
 }
 
-fn Parser.read_operator(edit self) -> Operator? {
-  operator = try operator_for(try @input.skip_to_token())
-  _ = @input.next()
-  operator
+fn Parser.peek_operator(self) -> Operator? {
+  claim result == operator_at(@input.rest)
+
+  operator_for(try @input.peek_byte())
 }
 
 // Reads a number or a name. The signs and parentheses before it are left pending.
 fn Parser.read_operand(edit self, edit pending: List<Pending>) -> NodeId {
-  loop {
-    start = @token_start()
+  proved require has_left_operands(pending, @nodes.size)
+  spec sum = resume_at_operand(old @scope, old @nodes, old pending, old @input.rest)
+  claim @scope == old @scope
+  claim if succeeds {
+    @has_nodes(pending, result) and @resumed(pending, result) == sum
+  } else {
+    sum is none
+  }
 
-    // A number includes its sign, or the least integer couldn't be written.
-    has_sign = @input.eat("-")
-    if not @input.eat_while(digits).is_empty() {
-      number = @input.text_since(start).to_int()
-        else fail @input.error_at(start, "this number doesn't fit in 64 bits")
-      return @id_of(:number(number))
-    } else if has_sign {
+  loop {
+    invariant @scope == old @scope and has_left_operands(pending, @nodes.size)
+    invariant resume_at_operand(@scope, @nodes, pending, @input.rest) == sum
+
+    start = @input.offset()
+    written = eat_number(edit @input)
+    if not written.is_empty() {
+      number =
+        written.to_int() else fail @input.error_at(start, "this number doesn't fit in 64 bits")
+      spec nodes = @nodes
+      id = @id_of(:number(number))
+      proof adding_keeps_the_rest(@scope, nodes, @nodes, pending, @reading(id))
+      return id
+    } else if eat_symbol(edit @input, "-") {
       pending.push(:negation)
-    } else if @input.eat("(") {
+    } else if eat_symbol(edit @input, "(") {
       pending.push(:parenthesis)
     } else {
-      name: Text = @input.eat_while(name_characters)
+      name: Text = eat_word(edit @input)
       if name.is_empty() { fail @input.error("expected a number, a name or (") }
       return @names.get(name) else fail @input.error_at(start, "{name} isn't defined")
     }
   }
 }
 
-fn Parser.token_start(edit self) -> Size {
-  _ = @input.skip_to_token()
-  @input.offset()
-}
-
 // Adds the node unless it's there already, so that a repeated operation is computed once.
 fn Parser.id_of(edit self, node: Node) -> NodeId {
+  proved require node.has_operands_before(@nodes.size)
+  claim @nodes.get(result) == node and keeps_expressions(old @nodes, @nodes)
+  claim @scope == old @scope and @input.rest == old @input.rest
+
+  proof adding_keeps_expressions(@nodes, node)
   id = @ids.get_or_insert(node, @nodes.size)
   if id == @nodes.size { @nodes.push(node) }
   id
+}
+
+// ## Tokens
+// Each of these takes a token if it's next, along with the blanks after it.
+
+fn eat_symbol(edit input: scan.Scanner, symbol: Str) -> Bool {
+  proved require symbol.size == 1
+  claim result == ((old input.rest).get(0) == symbol[0])
+  claim input.rest == if result { after(old input.rest, 1) } else { old input.rest }
+
+  if not input.eat(symbol) { return false }
+  input.skip_while(blanks)
+  true
+}
+
+fn skip_symbol(edit input: scan.Scanner) {
+  proved require input.rest.get(0) is some(symbol) and symbol < 128
+  claim input.rest == after(old input.rest, 1)
+
+  _ = input.next()
+  input.skip_while(blanks)
+}
+
+fn eat_word(edit input: scan.Scanner) -> Str {
+  claim result == (old input.rest).bytes[..grammar.word_size(old input.rest)]
+  claim input.rest == after(old input.rest, result.size)
+
+  word = input.eat_while(name_characters)
+  input.skip_while(blanks)
+  word
+}
+
+// A number includes its sign, or the least integer couldn't be written.
+fn eat_number(edit input: scan.Scanner) -> Str {
+  claim result == (old input.rest).bytes[..grammar.number_size(old input.rest)]
+  claim input.rest
+    == if result.is_empty() { old input.rest } else { after(old input.rest, result.size) }
+
+  text = input.rest
+  var ahead = copy input
+  _ = ahead.eat("-")
+  if ahead.eat_while(digits).is_empty() { return "" }
+  input = ahead
+  input.skip_while(blanks)
+  text[..text.size - ahead.remaining()]
 }
