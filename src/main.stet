@@ -5,6 +5,7 @@ import printf
 import scan
 import system
 import ./emulator
+import ./grammar
 import ./machine { Faulted, QueueTooSmall }
 import ./parser
 
@@ -64,6 +65,18 @@ fn run_session(capacity: Capacity) -> u8 fails io.Error {
 type NoAnswer { message: Text }
 
 fn run_formula(text: Str, capacity: Capacity) fails NoAnswer {
+  claim never panics
+
+  // What's run is what the text means, on a queue of the capacity that was asked for.
+  claim before emulator.emulate(formula, room) {
+    grammar.meaning_of(text) is some(expression)
+      and formula.value() == expression.value()
+      and room == capacity
+  }
+
+  claim emulator.emulate.calls.size == if grammar.meaning_of(text) is none { 0 } else { 1 }
+  claim succeeds == (emulator.emulate returned _)
+
   emulator.emulate(parser.parse(text), capacity) catch failure {
     message = match failure {
       scan.ParseError(e) => "{position_of(e)}: {e.message}"

@@ -43,6 +43,9 @@ type Parser {
   claim has_same_names(@scope, @names, @nodes)
 
 pub fn parse(text: Str) -> Formula fails scan.ParseError {
+  claim terminates
+  claim never panics
+
   // It accepts just what the grammar does, and groups it in the same way.
   claim if grammar.meaning_of(text) is some(expression) {
     succeeds
@@ -117,6 +120,7 @@ fn Parser.read_sum(edit self) -> NodeId {
   var pending = List<Pending>()
   var operand = @read_operand(edit pending)
   loop {
+    decreases @input.rest.size
     invariant @scope == old @scope and @has_nodes(pending, operand)
     invariant @resumed(pending, operand) == sum
 
@@ -179,7 +183,7 @@ fn Parser.peek_operator(self) -> Operator? {
 fn Parser.read_operand(edit self, edit pending: List<Pending>) -> NodeId {
   proved require has_left_operands(pending, @nodes.size)
   spec sum = resume_at_operand(old @scope, old @nodes, old pending, old @input.rest)
-  claim @scope == old @scope
+  claim @scope == old @scope and @input.rest.size <= old @input.rest.size
   claim if succeeds {
     @has_nodes(pending, result) and @resumed(pending, result) == sum
   } else {
