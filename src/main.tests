@@ -93,10 +93,35 @@ test "each line of standard input is a formula of its own" with scenarios {
   })
 }
 
+test "the capacity applies to each line, and a refusal or a fault stops only its own"
+    with scenarios {
+  with_tool(() => {
+    faulted = run_command("-c 2 1/0").stdout
+    answered = run_command("-c 2 7-3").stdout
+    expect run_command("-c 2", input: "1*2+3*4\n1/0\n7-3\n") == CommandResult {
+      exit_code: 1,
+      stdout: "formula: 1*2+3*4\n\nformula: 1/0\n{faulted}\nformula: 7-3\n{answered}\n",
+      stderr: """
+        queue-machine: line 1: this formula needs a queue capacity of 4, but --capacity is 2
+        queue-machine: line 2: div faulted in cycle 2: division by zero
+
+        """,
+    }
+  })
+}
+
 test "a line that isn't text is refused, and can't control the terminal" with scenarios {
   with_tool(() => {
     result = run_command("", input: ['1', 0xff, 0x1b])
     expect result.exit_code == 1 and not result.stdout.bytes.has(0x1b)
+  })
+}
+
+test "a terminal is prompted again after each formula, with no echo" with scenarios {
+  with_tool(() => {
+    answered = run_command("7-3").stdout
+    expect run_command("", input: "7-3\n\n7-3\n", has_terminal: true).stdout
+      == "formula: {answered}\nformula: formula: {answered}\nformula: \n"
   })
 }
 

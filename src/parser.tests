@@ -39,6 +39,8 @@ test "a repeated operation has one node, unless its operands are swapped" {
 test "a mistake is reported with its column" {
   expect reading("") == "1: expected a number, a name or ("
   expect reading("1 + é") == "5: expected a number, a name or ("
+  expect reading("1 + 2 3") == "7: expected an operator or the end of the formula"
+  expect reading(" x = 1 ; - ( y )") == "14: y isn't defined"
   expect reading("(1 + 2") == "7: expected an operator or )"
   expect reading("1 + 2)") == "6: expected an operator or the end of the formula"
   expect reading("2x = 1; 3") == "2: expected an operator or the end of the formula"

@@ -30,5 +30,9 @@ expect_exit 1 sh -c '"$PROGRAM" "1 / 0" 2>&1'
 tail -n 1 out > last
 expect_text last 'division by zero'
 
+# Input that can't be read isn't taken for input with no formulas.
+expect_exit 2 "$PROGRAM" < .
+expect_text err 'standard input'
+
 expect_exit 0 "$PROGRAM" --help
 expect_text out usage
