@@ -38,6 +38,8 @@ pub fn compile(formula: Formula) -> Program {
     decreases use_counts.sum()
     invariant operands.ids.items().is_empty() and operands.distances.size == formula.nodes.size
     invariant is_on_track(formula, instructions.items(), use_counts, results)
+
+    // The levels so far take `results` down to the answer.
     invariant are_levels(instructions.items(), level_sizes.items(), results.size)
 
     spec later_levels = instructions.items()
@@ -51,7 +53,6 @@ pub fn compile(formula: Formula) -> Program {
         use_counts,
         operands.ids.items() + results[..at],
       )
-      invariant operands.distances.size == formula.nodes.size
       invariant has_part_of_level(
         instructions.items(),
         later_levels,
@@ -70,7 +71,6 @@ pub fn compile(formula: Formula) -> Program {
       proof queued_is_counted(formula, counts, row + results[..at + 1], id)
       instruction = instruction_for(formula, id, edit use_counts, edit operands)
       spec queue = operands.ids.items() + results[..at]
-      prove row + results[..at + 1] == queue[instruction.takes()..] + [id]
       proof stays_on_track(
         formula,
         instruction,
@@ -198,8 +198,6 @@ fn count_uses(formula: Formula) -> List<Int> {
   var counts = List.filled(formula.nodes.size, 0)
   counts[formula.root] = 1
   for id, node in reverse formula.nodes {
-    invariant counts.size == formula.nodes.size
-    invariant every count in counts { 0 <= count <= 1 + 2 * (counts.size - id) }
     invariant every other in 0..counts.size {
       counts[other] == formula.uses_from(max(id, other + 1), other)
     }

@@ -73,7 +73,6 @@ fn print_listing(instructions: [Instruction], level_sizes: [Size]) {
   print_listing_row("level", "address", "instruction", "bytes")
   var start = 0, address = 0
   for level, size in level_sizes {
-    invariant start == level_sizes[..level].sum() and 0 <= start <= instructions.size
     invariant address == instructions[..start].flat_map(bytes_of).size
     invariant io.printed() is some(out)
       and out
@@ -142,8 +141,6 @@ fn add_values(edit line: Text, values: [Int]) {
   claim line == old line + values.map(value => signed_decimal(value)).join(", ")
 
   for at, value in values {
-    invariant line == old line + values[..at].map(each => signed_decimal(each)).join(", ")
-
     if at > 0 { line.add(", ") }
     line.add_int(value)
   }

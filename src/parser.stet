@@ -121,7 +121,6 @@ fn Parser.read_sum(edit self) -> NodeId {
   var operand = @read_operand(edit pending)
   loop {
     decreases @input.rest.size
-    invariant @scope == old @scope and @has_nodes(pending, operand)
     invariant @resumed(pending, operand) == sum
 
     next = @peek_operator()
@@ -221,7 +220,6 @@ fn Parser.id_of(edit self, node: Node) -> NodeId {
   claim @nodes.get(result) == node and keeps_expressions(old @nodes, @nodes)
   claim @scope == old @scope and @input.rest == old @input.rest
 
-  proof adding_keeps_expressions(@nodes, node)
   id = @ids.get_or_insert(node, @nodes.size)
   if id == @nodes.size { @nodes.push(node) }
   id

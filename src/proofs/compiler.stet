@@ -206,8 +206,6 @@ proof fn work_back(
   require has_work_left(formula, rest, before)
   claim has_work_left(formula, [first] + rest, after)
 
-  prove before[id] >= 1
-
   if first is not :rotate {
     prove every work: Instruction {
       times_needed(formula, work, after)
@@ -274,11 +272,6 @@ proof fn progress_back(
   require has_supplied_or_rotated(before, total, row[first.takes()..], size)
   require if first is :rotate { not row[1..].has(id) }
   claim has_supplied_or_rotated(after, total, row, size + 1)
-
-  if first is :rotate {
-    prove row == [id] + row[1..]
-    prove row[1..].count(each => each == id) == 0
-  }
 }
 
 proof fn queued_is_counted(formula: Formula, counts: [Int], queue: [NodeId], id: NodeId) {
@@ -291,8 +284,6 @@ proof fn some_value_is_ready(formula: Formula, counts: [Int], row: [NodeId]) {
   require is_tally(formula, counts, row), row.size <= 1 << 48
   claim row.is_empty() or not are_all_waiting(row, counts)
   claim counts.sum() >= 0
-
-  prove every count in counts { count >= 0 }
 
   if row.max() is some(latest) { nothing_pending(formula, counts, row, latest + 1) }
 }

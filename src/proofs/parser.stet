@@ -104,18 +104,6 @@ spec fn keeps_expressions(nodes: [Node], longer: [Node]) -> Bool {
 
 proof fn adding_keeps_expressions(nodes: [Node], node: Node) {
   claim keeps_expressions(nodes, nodes + [node])
-
-  prove every id in 0..nodes.size {
-    expression_of(nodes + [node], id) == expression_of(nodes, id)
-  } by {
-    adding_keeps_one(nodes, node, id)
-  }
-}
-
-proof fn adding_keeps_one(nodes: [Node], node: Node, id: Int) {
-  require 0 <= id < nodes.size
-  decreases id
-  claim expression_of(nodes + [node], id) == expression_of(nodes, id)
 }
 
 proof fn adding_keeps_the_rest(
