@@ -27,6 +27,14 @@ test "a number is only shared if it has a name" {
   expect levels("x = 5; x * x") == ["load 5", "copy 0, rotate", "mul"]
 }
 
+test "any number is loaded once if it has a name" (number: Int) {
+  expect levels("x = {number}; x * x") == ["load {number}", "copy 0, rotate", "mul"]
+}
+
+test "a name for a number isn't the same operand as that number" {
+  expect levels("x = 5; -x * -(5)") == ["load 5, load 5", "neg, neg", "mul"]
+}
+
 test "a value that's needed later rotates through the levels between" {
   expect levels("x = 5; (x + 1) * 2 - x")
     == ["load 5", "copy 0, load 1, rotate", "add, load 2, rotate", "mul, rotate", "sub"]

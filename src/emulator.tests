@@ -291,6 +291,10 @@ test "of two faults in a cycle, the first is reported" with scenarios {
   check_with_tool(Term { text: "{each(faults).text} + {each(faults).text}", value: none })
 }
 
+test "a fault in the middle of a cycle names its own instruction" with scenarios {
+  check_with_tool(Term { text: "(1 + 2) * (3 % 0) - (4 - 5) * (6 / 7)", value: none })
+}
+
 test "levels and cycles past the hundredth match the model" with scenarios {
   check_with_tool(Term { text: "0" + " - 1".repeat(120), value: -120 })
 }

@@ -1,6 +1,7 @@
 #!/usr/bin/env python3
 """Runs formulas that are far larger than a student's through the built program, $PROGRAM."""
 import os
+import re
 import subprocess
 import time
 
@@ -8,6 +9,16 @@ import time
 def run(formula, capacity):
     command = [os.environ["PROGRAM"], "--capacity", str(capacity)]
     return subprocess.run(command, input=formula, capture_output=True, text=True)
+
+
+def check_totals(name, output):
+    """The totals have to be those of the listing and the cycles that were printed."""
+    _, listing, trace, totals = re.split(r"\nlevel .*\n|\n\n", output.rstrip(), maxsplit=3)
+    rows, cycles = listing.splitlines(), trace.splitlines()[::2]
+    code_size = sum(len(row.rsplit("  ", 1)[1].split()) for row in rows)
+    assert f"code size: {code_size:,} bytes, {len(rows):,} instructions\n" in totals, (name, totals)
+    assert f"cycles: {len(cycles)}\n" in totals, (name, totals)
+    assert sum(cycle.count(",") + 1 for cycle in cycles) == len(rows), name
 
 
 def check(name, formula, answer, needed):
@@ -20,6 +31,7 @@ def check(name, formula, answer, needed):
     assert result.returncode == 0, (name, result.stderr)
     assert f"\nanswer: {answer}\n" in result.stdout, (name, result.stdout[-200:])
     assert f"greatest queue length: {needed} of {needed}\n" in result.stdout, name
+    check_totals(name, result.stdout)
     print(f"{name}: {time.monotonic() - start:.2f} s")
 
 
