@@ -23,6 +23,8 @@
   before it's used, and only lasts for its own formula.
 - A name stands for its definition, so one that the answer doesn't use isn't computed, and can't fault.
 - A named value or a repeated operation is computed once and copied. A plain number is loaded each time.
+- An operation is only a repeat if it has the same operands in the same order. A name for a number is an
+  operand of its own, so `x = 5; (x + 1) * (5 + 1)` works out 5 + 1 twice.
 - Nothing is simplified, and no operands are swapped to save room. The capacity that's needed is the
   generated program's, and another program for the same formula might need less.
 - `-5` is one load. `-(5)`, `- 5` and `-x` use `neg`.

@@ -67,17 +67,36 @@ when the cycle began. So it may reach into the next level. Its instructions all 
 before any of them appends its result.
 
 ## What's proved
-These hold for every parsed formula, in every run that finishes.
-- The answer equals direct evaluation, with operands in order. The machine faults only if direct
-  evaluation would, and otherwise answers or refuses for lack of room.
-- Instructions issue together only if none needs another's result. The rule that groups them makes the
-  next one wait only if it lacks an operand.
-- No cycle leaves more values than the capacity. A formula is refused exactly if its program would
-  overflow, with the least capacity that would run it. That's also the greatest length that's reported
-  with an answer.
-- Decoding the bytes gives back the program that was encoded.
+These hold for any text that's run as a formula, and any capacity.
+- **Reading.** A text is read exactly if it fits the grammar in src/grammar.stet, with that grammar's
+  precedence and grouping.
+- **The answer** equals direct evaluation of the text, with operands in order. The machine faults only
+  if direct evaluation would, and otherwise answers or refuses for lack of room. A fault is that of the
+  first instruction to go wrong, with the right cycle and reason.
+- **Levels.** Each level takes exactly the row of values that the one before it left. The program has
+  one instruction for each distinct operation and named number that the answer needs, and a load for
+  each use of a plain number. The rest are copies and rotations.
+- **Cycles.** Instructions issue together only if none needs another's result, and the next one waits
+  only if it lacks an operand.
+- **Capacity.** No cycle leaves more values than the capacity. A formula is refused exactly if its
+  program would overflow, with the least capacity that would run it. That's also the greatest length
+  that's reported with an answer.
+- **The output** is the listing, then every completed cycle in order, then the totals if there's an
+  answer. Each has exactly the text in src/proofs/emulator.stet, for the program that ran, with the
+  names and bytes in the table above. Decoding those bytes gives back that program.
+- **Finishing.** Reading, compiling and loading always end, a run has no more cycles than
+  instructions, and none of them panics.
 
-Parsing, the printed text, the choice of bytes and the choice of levels are only tested. So is the fact
-that every run finishes without a panic. The tests compare the command's output on generated formulas
-with a separate evaluator and machine, and run formulas of over 100,000 operations. That each
-instruction's operands arrive, and that one value is left at the end, is checked on every run.
+The proofs stop at these points:
+- They start once a formula's text and the capacity have been read. Options, the lines of standard
+  input, prompts and exit codes are only tested.
+- They end at the reason for a refusal or a fault. The message that words it, and the position of a
+  mistake in a formula, are only tested. So are the hex digits that the standard library writes.
+- They count the operations in the parsed formula, where a repeated one is proved to appear once. That
+  each use of a name refers to the same load or operation, and not to an equal one, is only tested.
+- They don't limit the number of levels, copies or rotations. Those are only tested, on examples.
+- They don't cover running out of memory, or output that can't be written.
+
+The tests compare the parser with a separate reader, on every short text from a small alphabet and on
+long generated ones. They compare the command's whole output with a separate evaluator and machine, and
+run formulas of over 100,000 operations through the built program.

@@ -1,6 +1,6 @@
 // What a formula's text means, with a function for each rule of the grammar. It's only for claims.
-// A function's `text` has no blanks at its start, and its result is none if the text breaks the
-// rule.
+// Each `read_` or `continue_` function takes text with no blanks at its start, and returns none if
+// that text breaks its rule.
 import ./arithmetic { Operator }
 import ./formula { Expression }
 
