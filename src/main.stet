@@ -39,6 +39,15 @@ fn main() -> u8 {
 // Runs each line of standard input, and carries on past those with no answer. Returns the exit
 // code.
 fn run_session(capacity: Capacity) -> u8 fails io.Error {
+  // What's run is the line that was just read, and never one that has filled a terminal's buffer of
+  // 4,095 bytes, since the rest of it may have been dropped.
+  claim before run_formula(text, room) {
+    last io.Reader.read_line returned some(line)
+      and text == line.utf8_lossy()
+      and room == capacity
+      and (line.size < 4095 or Terminal.is_terminal(:input) returned false)
+  }
+
   is_interactive = Terminal.is_terminal(:input) and Terminal.is_terminal(:output)
   var input = io.stdin(), line_number = 0, exit_code: u8 = 0
   loop {

@@ -4,15 +4,22 @@ import os
 import pty
 import re
 import subprocess
+import termios
 import threading
 
 
-def paste(formula):
-    """Returns the program's exit code, and all that the terminal showed."""
+def run(keys, has_piped_output):
+    """Returns the exit code, the answers, and the numbers of the lines that were refused."""
     keyboard, terminal = pty.openpty()
-    program = subprocess.Popen([os.environ["PROGRAM"]], stdin=terminal, stdout=terminal, stderr=terminal)
+    modes = termios.tcgetattr(terminal)
+    modes[3] &= ~termios.ECHO  # An echo could land in the middle of the program's output.
+    termios.tcsetattr(terminal, termios.TCSANOW, modes)
+    command = '"$PROGRAM" | cat' if has_piped_output else '"$PROGRAM"'
+    program = subprocess.Popen(
+        ["bash", "-o", "pipefail", "-c", command], stdin=terminal, stdout=terminal, stderr=terminal
+    )
     os.close(terminal)
-    threading.Thread(target=os.write, args=(keyboard, f"{formula}\n\x04".encode())).start()
+    threading.Thread(target=os.write, args=(keyboard, f"{keys}\x04".encode())).start()
     shown = b""
     try:
         while chunk := os.read(keyboard, 1 << 16):
@@ -20,18 +27,22 @@ def paste(formula):
     except OSError:  # That's how Linux says that the program has closed the terminal.
         pass
     os.close(keyboard)
-    return program.wait(), shown.decode()
+    answers = re.findall(rb"answer: (\d+)", shown)
+    refused = re.findall(rb"queue-machine: line (\d+): a terminal may cut", shown)
+    return program.wait(), [int(answer) for answer in answers], [int(line) for line in refused]
 
 
-def outcome(formula):
-    exit_code, shown = paste(formula)
-    return exit_code, re.findall(r"answer: (\d+)", shown), shown.count("queue-machine: line 1: ")
+def check(name, line, answer):
+    """An answer of None means that the line has to be refused. The next one is run either way."""
+    expected = (1, [4], [1]) if answer is None else (0, [answer, 4], [])
+    for has_piped_output in [False, True]:
+        actual = run(f"{line}\n7-3\n", has_piped_output)
+        assert actual == expected, (name, has_piped_output, actual)
 
 
-def sum_of_ones(count):
-    return "+".join(["1"] * count)
+check("3,000 ones", "+".join(["1"] * 3000), None)
+check("erased after the cut", "+".join(["1"] * 3000) + "\x7f\x7f", None)
 
-
-for count, expected in [(1000, (0, ["1000"], 0)), (3000, (1, [], 1))]:
-    actual = outcome(sum_of_ones(count))
-    assert actual == expected, (count, actual)
+# The cut may leave a shorter number, a shorter sum, a mistake or a blank line.
+for size in [10, 3999, 4000, 4001, *range(4093, 4104), 20000]:
+    check(f"{size} bytes", "10+20+300".rjust(size), 330 if size <= 4000 else None)
