@@ -33,5 +33,6 @@
 - A refused formula gets no listing. A fault comes after the listing and the cycles that were completed.
   If several operations would fault, the first in the program is reported, which may not be the leftmost.
 - On standard input, blank lines are skipped, and a formula with no answer doesn't stop the later ones.
-- A formula's size has no limit. A waiting value costs a `rotate` in each level, and the whole program
-  is generated before its capacity is checked, so memory grows with levels times waiting values.
+- Except at a terminal, a formula's size has no limit. A waiting value costs a `rotate` in each level,
+  and the whole program is generated before its capacity is checked, so memory grows with levels times
+  waiting values.

@@ -42,6 +42,9 @@ queue-machine: this formula needs a queue capacity of 4, but --capacity is 3
 With no formula, `tmp/main` reads one from each line of standard input, until Ctrl-D. It exits with 1
 if any formula had no answer, and with 2 for a wrong option or input that can't be read.
 
+A terminal silently cuts very long lines short, so one of over 4,000 bytes is refused there. Put such a
+formula in a file, and run `tmp/main < FILE`.
+
 ## Formulas
 A formula has signed 64-bit integers, `+ - * / %`, minus signs and parentheses, with the usual
 precedence. It may start with definitions, such as `a = 7; b = 3;`. Division rounds toward zero.

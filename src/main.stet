@@ -12,6 +12,10 @@ import ./parser
 const no_answer_code: u8 = 1
 const io_error_code: u8 = 2
 
+// Linux silently drops all but the first 4,095 bytes of a terminal's line. This is a little lower,
+// so that such a line is still refused after a few of its last characters have been erased.
+const max_typed_bytes = 4000
+
 type Capacity = Int where it >= 1, "has to be at least 1"
 
 // Runs an integer formula on a queue machine, and shows the queue after each cycle, front first.
@@ -48,12 +52,21 @@ fn run_session(capacity: Capacity) -> u8 fails io.Error {
       and (line.size < 4095 or Terminal.is_terminal(:input) returned false)
   }
 
-  is_interactive = Terminal.is_terminal(:input) and Terminal.is_terminal(:output)
+  is_typed = Terminal.is_terminal(:input)
+  is_interactive = is_typed and Terminal.is_terminal(:output)
   var input = io.stdin(), line_number = 0, exit_code: u8 = 0
   loop {
     if is_interactive { io.write_stdout("formula: ") }
     line = input.read_line() else break
     line_number += 1
+    if is_typed and line.size > max_typed_bytes {
+      exit_code = report(
+        no_answer_code,
+        "line {line_number}: a terminal may cut a line this long, so pipe it in from a file",
+      )
+      continue
+    }
+
     text = line.utf8_lossy()
     if text.is_blank() { continue }
     if not is_interactive {
