@@ -34,5 +34,11 @@ expect_text last 'division by zero'
 expect_exit 2 "$PROGRAM" < .
 expect_text err 'standard input'
 
+# Output that's lost to a full disk is reported, even if a formula had no answer as well.
+printf '7-3\n1/0\n2*2\n' > formulas
+expect_exit 101 sh -c '"$PROGRAM" < formulas > /dev/full'
+expect_text err 'line 2: div faulted'
+expect_text err "couldn't write"
+
 expect_exit 0 "$PROGRAM" --help
 expect_text out usage
