@@ -11,6 +11,7 @@ import ./parser
 
 const no_answer_code: u8 = 1
 const io_error_code: u8 = 2
+const lost_output_code: u8 = 101  // It's the code that Stet itself gives lost output.
 
 // Linux silently drops all but the first 4,095 bytes of a terminal's line. This is a little lower,
 // so that such a line is still refused after a few of its last characters have been erased.
@@ -28,6 +29,10 @@ data Options {
 Options is cli.Cli { formula as "FORMULA", capacity as "-c --capacity N" }
 
 fn main() -> u8 {
+  // Whatever else went wrong, all that's printed is written out, or the exit code says it wasn't.
+  claim after Console.print(_) returned _ { Stdout.flush called }
+  claim if Stdout.flush returned :failed(_) { result == lost_output_code }
+
   options = cli.read<Options>("queue-machine") catch e { return cli.report(e) }
   if options.formula is some(formula) {
     run_formula(formula.text(), options.capacity) catch e {
