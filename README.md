@@ -40,7 +40,8 @@ queue-machine: this formula needs a queue capacity of 4, but --capacity is 3
 ```
 
 With no formula, `tmp/main` reads one from each line of standard input, until Ctrl-D. It exits with 1
-if any formula had no answer, and with 2 for a wrong option or input that can't be read.
+if any formula had no answer, with 2 for a wrong option or input that can't be read, and with 101 if
+any output was lost, as on a full disk.
 
 A terminal silently cuts very long lines short, so one of over 4,000 bytes is refused there. Put such a
 formula in a file, and run `tmp/main < FILE`.

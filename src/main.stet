@@ -34,6 +34,17 @@ fn main() -> u8 {
   claim if Stdout.flush returned :failed(_) { result == lost_output_code }
 
   options = cli.read<Options>("queue-machine") catch e { return cli.report(e) }
+  exit_code = run(options)
+
+  // Stet only reports lost output by itself if the exit code is 0.
+  if Stdout.flush() is :failed(_) {
+    return report(lost_output_code, "couldn't write all of standard output")
+  }
+
+  exit_code
+}
+
+fn run(options: Options) -> u8 {
   if options.formula is some(formula) {
     run_formula(formula.text(), options.capacity) catch e {
       return report(no_answer_code, e.message)
