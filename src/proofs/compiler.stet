@@ -6,6 +6,8 @@ part of compiler
 // Whether `rest` finishes the formula from this queue, and the counts say just what's left to pick.
 spec fn is_on_track(formula: Formula, rest: [Instruction], counts: [Int], queue: [NodeId]) -> Bool {
   outcome_from(formula, rest, queue) == formula.value()
+    and worked_out(rest, expressions_of(formula, queue))
+      == expression_of(formula.nodes, formula.root)
     and leaves_one_value(rest, queue.size)
     and is_tally(formula, counts, queue)
     and has_work_left(formula, rest, counts)
@@ -25,6 +27,7 @@ proof fn stays_on_track(
   claim is_on_track(formula, [first] + rest, after, queue)
 
   step_back(formula, first, rest, queue, id)
+  expression_back(formula, first, rest, queue, id)
   tally_back(formula, first, before, after, queue, id)
   work_back(formula, first, rest, before, after, queue, id)
 }
@@ -86,6 +89,25 @@ proof fn step_back(
 
   values = values_of(formula, queue)
   if all_have_values(formula, queue) { prove first.appends(values) == formula.value_of(id) }
+}
+
+// ## The order of operands
+
+spec fn expressions_of(formula: Formula, queue: [NodeId]) -> [Expression] {
+  queue.map(id => expression_of(formula.nodes, id))
+}
+
+proof fn expression_back(
+  formula: Formula,
+  first: Instruction,
+  rest: [Instruction],
+  queue: [NodeId],
+  id: NodeId,
+) {
+  require produces(formula, first, queue, id)
+
+  claim worked_out([first] + rest, expressions_of(formula, queue))
+    == worked_out(rest, expressions_of(formula, queue[first.takes()..] + [id]))
 }
 
 // ## Each value is computed once
