@@ -105,15 +105,17 @@ type NoAnswer { message: Text }
 fn run_formula(text: Str, capacity: Capacity) fails NoAnswer {
   claim never panics
 
-  // What's run is what the text means, on a queue of the capacity that was asked for.
+  // What's run is the parsed text, unchanged, on a queue of the capacity that was asked for.
   claim before emulator.emulate(formula, room) {
-    grammar.meaning_of(text) is some(expression)
+    parser.parse(text) returned formula
+      and grammar.meaning_of(text) is some(expression)
       and formula.value() == expression.value()
       and room == capacity
   }
 
   claim emulator.emulate.calls.size == if grammar.meaning_of(text) is none { 0 } else { 1 }
   claim succeeds == (emulator.emulate returned _)
+  claim never uses Console except [emulator.emulate]
 
   emulator.emulate(parser.parse(text), capacity) catch failure {
     message = match failure {
