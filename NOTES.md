@@ -7,6 +7,13 @@
   Values still leave only at the front.
 - **How large are the integers and the queue?** SPEC.md doesn't say. Integers are signed and have 64
   bits. The queue holds 16 values unless the user asks for another capacity.
+- **Should a huge formula be refused without its exact capacity?** SPEC.md asks for the capacity, so
+  the whole program is generated first, with a `rotate` for each waiting value in each level. Summing
+  the squared deviations of 1,000 named values takes 25 MB to refuse, and of 20,000 takes 8 GB. Running
+  out of memory ends the session. Saying "needs at least N" would be cheap.
+- **Should a terminal take a formula of any length?** It takes 4,000 bytes, since Linux drops what
+  comes after 4,095. A line that was cut and then erased back to 4,000 can't be told from a whole one.
+  A line editor of the program's own would lift the limit.
 
 ## Rules that must always hold
 1. The answer is the one that I'd get by working the formula out directly. `7 - 3` is never `3 - 7`.
@@ -33,6 +40,4 @@
 - A refused formula gets no listing. A fault comes after the listing and the cycles that were completed.
   If several operations would fault, the first in the program is reported, which may not be the leftmost.
 - On standard input, blank lines are skipped, and a formula with no answer doesn't stop the later ones.
-- Except at a terminal, a formula's size has no limit. A waiting value costs a `rotate` in each level,
-  and the whole program is generated before its capacity is checked, so memory grows with levels times
-  waiting values.
+- Except at a terminal, only memory limits a formula's size.

@@ -74,9 +74,10 @@ before any of them appends its result.
 These hold for any text that's run as a formula, and any capacity.
 - **Reading.** A text is read exactly if it fits the grammar in src/grammar.stet, with that grammar's
   precedence and grouping.
-- **The answer** equals direct evaluation of the text, with operands in order. The machine faults only
-  if direct evaluation would, and otherwise answers or refuses for lack of room. A fault is that of the
-  first instruction to go wrong, with the right cycle and reason.
+- **The answer** equals direct evaluation of the text. The program does the formula's own operations,
+  with operands in order, even for `+` and `*`. The machine faults only if direct evaluation would, and
+  otherwise answers or refuses for lack of room. A fault is that of the first instruction to go wrong,
+  with the right cycle and reason. A definition that the answer doesn't use is never evaluated.
 - **Levels.** Each level takes exactly the row of values that the one before it left. The program has
   one instruction for each distinct operation and named number that the answer needs, and a load for
   each use of a plain number. The rest are copies and rotations.
@@ -90,17 +91,20 @@ These hold for any text that's run as a formula, and any capacity.
   names and bytes in the table above. Decoding those bytes gives back that program.
 - **Finishing.** Reading, compiling and loading always end, a run has no more cycles than
   instructions, and none of them panics.
+- **Input and output.** A session runs only the line that it has just read, at the capacity that it was
+  given, and never one of 4,095 bytes or more from a terminal. If the system reports that output was
+  lost, the exit code is 101.
 
 The proofs stop at these points:
-- They start once a formula's text and the capacity have been read. Options, the lines of standard
-  input, prompts and exit codes are only tested.
-- They end at the reason for a refusal or a fault. The message that words it, and the position of a
-  mistake in a formula, are only tested. So are the hex digits that the standard library writes.
+- Options, prompts and the other exit codes are only tested. So is that a session skips no formula.
+- They end at the reason for a refusal or a fault. The message that words it, with the capacity or the
+  position that it gives, is only tested. So are the hex digits that the standard library writes.
 - They count the operations in the parsed formula, where a repeated one is proved to appear once. That
   each use of a name refers to the same load or operation, and not to an equal one, is only tested.
 - They don't limit the number of levels, copies or rotations. Those are only tested, on examples.
-- They don't cover running out of memory, or output that can't be written.
+- They don't cover running out of memory.
 
 The tests compare the parser with a separate reader, on every short text from a small alphabet and on
 long generated ones. They compare the command's whole output with a separate evaluator and machine, and
-run formulas of over 100,000 operations through the built program.
+run formulas of over 100,000 operations through the built program. They also try it on a real terminal
+and a full disk.
