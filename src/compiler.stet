@@ -71,8 +71,6 @@ pub fn compile(formula: Formula) -> Program {
       )
 
       spec counts = use_counts
-      spec row = operands.ids.items()
-      proof queued_is_counted(formula, counts, row + results[..at + 1], id)
       instruction = instruction_for(formula, id, edit use_counts, edit operands)
       spec queue = operands.ids.items() + results[..at]
       proof stays_on_track(

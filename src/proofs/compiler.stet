@@ -296,11 +296,6 @@ proof fn progress_back(
   claim has_supplied_or_rotated(after, total, row, size + 1)
 }
 
-proof fn queued_is_counted(formula: Formula, counts: [Int], queue: [NodeId], id: NodeId) {
-  require is_tally(formula, counts, queue), queue.has(id)
-  claim id < counts.size and counts[id] >= 1
-}
-
 // The latest node in a row has no user that's still to be computed, so it doesn't have to wait.
 proof fn some_value_is_ready(formula: Formula, counts: [Int], row: [NodeId]) {
   require is_tally(formula, counts, row), row.size <= 1 << 48
