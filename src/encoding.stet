@@ -4,7 +4,7 @@
 import cursor
 import leb128
 import ./arithmetic { Operator }
-import ./instruction { Instruction }
+import ./instruction { Instruction, Place }
 
 must not panic
 
@@ -90,7 +90,7 @@ fn read_instruction(edit input: cursor.Cursor) -> Instruction {
   opcode = input.u8()
   if opcode == load_opcode { return :load(input.signed_varint()) }
   if opcode == copy_opcode {
-    return :copy(Size.of(input.signed_varint()) else fail InvalidInstruction {})
+    return :copy(Place.of(input.signed_varint()) else fail InvalidInstruction {})
   }
 
   if opcode == rotate_opcode { return :rotate }

@@ -10,6 +10,11 @@ test "a number takes as few bytes as it can" {
   expect encode([:load(each(Int.min_value(), Int.max_value()))]).size == 11
 }
 
+test "a copy's place may be any 64-bit number that isn't negative" {
+  farthest = Instruction.copy(Int.max_value())
+  expect decode(encode([farthest])) == [farthest]
+}
+
 test "decoding undoes encoding" (program: List<Instruction>) {
   expect decode(encode(program)) == program
 }

@@ -1,9 +1,11 @@
 // The processor's instructions, and what a program of them means.
 import ./arithmetic { Operator, exact }
 
+pub type Place = Int where it >= 0
+
 pub type Instruction =
   | load(Int)         // Appends a number.
-  | copy(Size)        // Appends a copy of the value that's this many places behind the front.
+  | copy(Place)       // Appends a copy of the value that's this many places behind the front.
   | rotate            // Moves the front value to the back.
   | negate            // Takes the front value, and appends its negative.
   | binary(Operator)  // Takes the left operand and then the right, and appends the result.
@@ -47,8 +49,15 @@ pub fn Instruction.takes(self) -> Size {
 }
 
 // How many values have to be queued for all its operands to be there.
-pub fn Instruction.needs(self) -> Int {
+pub spec fn Instruction.needs(self) -> Int {
   if self is :copy(place) { place + 1 } else { @takes() }
+}
+
+// Code asks this and not `needs`, which doesn't fit in 64 bits for the farthest copy.
+pub fn Instruction.has_operands(self, queued: Int) -> Bool {
+  claim result == (@needs() <= queued)
+
+  if self is :copy(place) { place < queued } else { @takes() <= queued }
 }
 
 // The value that it appends, or none if it faults or lacks an operand.

@@ -24,7 +24,7 @@ pub fn next_group(program: [Instruction], queued: Size) -> Group {
   for at, instruction in program {
     invariant group_size(program, queued) == at + group_size(program[at..], queued - takes)
 
-    if instruction.needs() > queued - takes { return Group { size: at, takes } }
+    if not instruction.has_operands(queued - takes) { return Group { size: at, takes } }
     takes += instruction.takes()
   }
 

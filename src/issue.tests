@@ -14,6 +14,10 @@ test "a copy counts from the front that its neighbors leave" {
   expect next_group([:rotate, :copy(2)], 3).size == 1
 }
 
+test "the farthest copy waits like any other" {
+  expect next_group([:load(1), :copy(Int.max_value())], 3).size == 1
+}
+
 test "a cycle's results can use the room that its operands leave" {
   // The second cycle is `neg, load 4, add`. One at a time, those would need room for four values.
   expect capacity_needed([:load(1), :load(2), :load(3), :negate, :load(4), add, add, add]) == 3
