@@ -5,17 +5,20 @@ import ./encoding { bytes_of }
 import ./formula { Formula }
 import ./instruction { Instruction, text_of }
 import ./issue { peak_length }
-import ./machine { Cycle, Faulted, Finish, Machine, QueueTooSmall, is_first_fault, steps_of }
+import ./machine {
+  Cycle, Faulted, Finish, Machine, NoSingleAnswer, QueueTooSmall, is_first_fault, steps_of,
+}
 
 part proofs/emulator
 
-pub fn emulate(formula: Formula, capacity: Int) fails QueueTooSmall | Faulted {
+pub fn emulate(formula: Formula, capacity: Int) fails QueueTooSmall | Faulted | NoSingleAnswer {
   claim never panics
 
   // The answer equals direct evaluation, and the machine only faults if that would too.
   claim before print_summary(finish, _, _) { formula.value() == finish.answer }
   claim if succeeds { print_summary called }
-  claim if fails Faulted(_) { formula.value() is none }
+  claim if fails Faulted(faulted) { formula.value() is none and faulted.fault != :too_few_values }
+  claim never fails NoSingleAnswer(_)
 
   // A formula is refused exactly if its program would overflow, with the capacity that it needs.
   claim every compiler.compile(_) returned compiled {

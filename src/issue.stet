@@ -66,8 +66,10 @@ pub spec fn peak_length(program: [Instruction], queued: Int) -> Int {
 }
 
 pub proof fn leaves_one_after(program: [Instruction], split: Int, queued: Int) {
-  require 0 <= split <= program.size and leaves_one_value(program, queued)
-  claim leaves_one_value(program[split..], queued - taken_by(program[..split]) + split)
+  require 0 <= split <= program.size
+  claim if leaves_one_value(program, queued) {
+    leaves_one_value(program[split..], queued - taken_by(program[..split]) + split)
+  }
 
   if split > 0 {
     leaves_one_after(program[1..], split - 1, queued - program[0].takes() + 1)

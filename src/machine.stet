@@ -11,6 +11,7 @@ pub data Finish { answer: Int, cycle_count: Int, greatest_length: Size }
 
 pub data QueueTooSmall { needed: Size }
 pub data Faulted { cycle: Int, instruction: Instruction, fault: Fault }
+pub data NoSingleAnswer { values_left: Size }
 
 // What a cycle does, for claims.
 pub spec data Step { number: Int, issued: [Instruction], queue: [Int] }
@@ -36,7 +37,9 @@ pub spec fn is_first_fault(program: [Instruction], queue: [Int], faulted: Faulte
 }
 
 pub spec fn fault_of(instruction: Instruction, queue: [Int]) -> Fault {
-  if instruction is :binary(:div | :rem) and queue.get(1) == 0 {
+  if queue.size < instruction.needs() {
+    :too_few_values
+  } else if instruction is :binary(:div | :rem) and queue.get(1) == 0 {
     :division_by_zero
   } else {
     :overflow
@@ -70,9 +73,8 @@ pub fn Machine.load(code: [u8], capacity: Int) -> Machine fails QueueTooSmall {
   Machine { program, capacity }
 }
 
-// Shows each cycle to `watch`. The program has to supply all its own operands, and leave one value.
-pub fn Machine.run(self, watch: fn(Cycle)) -> Finish fails Faulted {
-  proved require leaves_one_value(@program, 0)
+// Shows each cycle to `watch`.
+pub fn Machine.run(self, watch: fn(Cycle)) -> Finish fails Faulted | NoSingleAnswer {
   claim never panics
 
   // It can't run forever, though `watch` may wait for as long as it likes.
@@ -83,6 +85,15 @@ pub fn Machine.run(self, watch: fn(Cycle)) -> Finish fails Faulted {
     outcome(@program, []) == result.answer
   } else {
     outcome(@program, []) is none
+  }
+
+  claim if fails NoSingleAnswer(e) {
+    queue_after(@program, []) is some(left) and left.size == e.values_left and left.size != 1
+  }
+
+  // A program that supplies its own operands and leaves one value can only fail in its arithmetic.
+  claim if fails and leaves_one_value(@program, 0) {
+    fails Faulted(faulted) and faulted.fault != :too_few_values
   }
 
   // The capacity that `load` asked for is all used, and never exceeded.
@@ -102,19 +113,22 @@ pub fn Machine.run(self, watch: fn(Cycle)) -> Finish fails Faulted {
   while next < @program.size {
     decreases @program.size - next
     invariant 0 <= next <= @program.size and queue.size <= greatest_length
-    invariant leaves_one_value(@program[next..], queue.size) and cycle_count <= next
-    invariant outcome(@program[next..], queue) == outcome(@program, [])
+    invariant if leaves_one_value(@program, 0) { leaves_one_value(@program[next..], queue.size) }
+    invariant queue_after(@program[next..], queue) == queue_after(@program, [])
     invariant peak_length(@program, 0)
       == max(greatest_length, peak_length(@program[next..], queue.size))
     invariant every faulted: Faulted {
       is_first_fault(@program[next..], queue, faulted) == is_first_fault(@program, [], faulted)
     }
 
-    invariant cycle_count == show_cycle.calls.size and cycle_count <= steps.size
+    invariant cycle_count == show_cycle.calls.size and cycle_count <= min(next, steps.size)
     invariant steps[cycle_count..] == steps_of(@program[next..], queue, cycle_count + 1)
 
     group = issue.next_group(@program[next..], queue.size)
-    if group.size == 0 { panic("an instruction's operands will never be queued") }
+    if group.size == 0 {
+      fail Faulted { cycle: cycle_count + 1, instruction: @program[next], fault: :too_few_values }
+    }
+
     issued = @program[next..next + group.size]
     proof run_in_two_parts(@program[next..], group.size, queue)
     proof issue.leaves_one_after(@program[next..], group.size, queue.size)
@@ -126,7 +140,7 @@ pub fn Machine.run(self, watch: fn(Cycle)) -> Finish fails Faulted {
     show_cycle(Cycle { number: cycle_count, issued, queue }, watch)
   }
 
-  [answer] = queue else panic("a program has to leave one value")
+  [answer] = queue else fail NoSingleAnswer { values_left: queue.size }
   Finish { answer, cycle_count, greatest_length }
 }
 
@@ -143,7 +157,9 @@ fn run_cycle(cycle: Int, issued: [Instruction], queue: [Int]) -> List<Int> fails
   }
 
   claim if fails Faulted(faulted) {
-    faulted.cycle == cycle and is_first_fault(issued, queue, faulted)
+    faulted.cycle == cycle
+      and is_first_fault(issued, queue, faulted)
+      and faulted.fault != :too_few_values
   }
 
   var results = List<Int>(), front = 0

@@ -45,3 +45,31 @@ test "a fault names its cycle and its instruction" {
     fault: :division_by_zero,
   }
 }
+
+test "a cycle's first instruction faults if it lacks an operand" {
+  instruction = each(Instruction.binary(:sub), :copy(1), :copy(Int.max_value()))
+  expect queues([:load(7), :load(3), :binary(:add), instruction, :load(1)]) fails Faulted {
+    cycle: 3,
+    instruction,
+    fault: :too_few_values,
+  }
+}
+
+test "nothing but a load can come first" {
+  instruction = each(Instruction.rotate, :negate, :copy(0), :binary(:div))
+  expect queues([instruction]) fails Faulted { cycle: 1, instruction, fault: :too_few_values }
+}
+
+test "a program has to leave exactly one value" {
+  expect queues([:load(5), :copy(0)]) fails NoSingleAnswer { values_left: 2 }
+  expect queues([]) fails NoSingleAnswer { values_left: 0 }
+}
+
+test "an arithmetic fault comes before a later missing operand, or the values that are left" {
+  later = each(Instruction.binary(:add), :load(2))
+  expect queues([:load(1), :load(0), :binary(:div), later]) fails Faulted {
+    cycle: 2,
+    instruction: :binary(:div),
+    fault: :division_by_zero,
+  }
+}

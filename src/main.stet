@@ -6,7 +6,7 @@ import scan
 import system
 import ./emulator
 import ./grammar
-import ./machine { Faulted, QueueTooSmall }
+import ./machine { Faulted, NoSingleAnswer, QueueTooSmall }
 import ./parser
 
 const no_answer_code: u8 = 1
@@ -123,6 +123,8 @@ fn run_formula(text: Str, capacity: Capacity) fails NoAnswer {
       QueueTooSmall(e) =>
         "this formula needs a queue capacity of {e.needed}, but --capacity is {capacity}"
       Faulted(e) => "{e.instruction} faulted in cycle {e.cycle}: {e.fault.message}"
+      NoSingleAnswer(e) =>
+        "the program leaves {e.values_left} values, but an answer needs exactly 1"
     }
 
     fail NoAnswer { message }
