@@ -1,4 +1,4 @@
-// Takes a formula through the compiler and the machine, and prints what happens.
+// Takes a formula or a student's program through the machine, and prints what happens.
 import io
 import ./compiler
 import ./encoding { bytes_of }
@@ -67,13 +67,23 @@ pub fn emulate(formula: Formula, capacity: Int) fails QueueTooSmall | Faulted | 
   print_summary(finish, code.size, machine)
 }
 
+// Runs a student's program exactly as it's written.
+pub fn emulate_program(instructions: [Instruction], capacity: Int)
+    fails QueueTooSmall | Faulted | NoSingleAnswer {
+  code = encoding.encode(instructions)
+  machine = Machine.load(code, capacity)
+  print_plain_listing(machine.program)
+  finish = machine.run(cycle => print_cycle(cycle))
+  print_summary(finish, code.size, machine)
+}
+
 fn print_listing(instructions: [Instruction], level_sizes: [Size]) {
   proved require level_sizes.sum() == instructions.size
   proved require instructions.flat_map(bytes_of).size <= Int.max_value()
   claim never panics
   claim io.printed() == listing(instructions, level_sizes)
 
-  print_listing_row("level", "address", "instruction", "bytes")
+  print_listing_row(level_column("level"), "address", "instruction", "bytes")
   var start = 0, address = 0
   for level, size in level_sizes {
     invariant address == instructions[..start].flat_map(bytes_of).size
@@ -106,23 +116,46 @@ fn print_level(instructions: [Instruction], number: Int, edit address: Int) {
         address,
       ) == rows
 
-    bytes = encoding.encode([instruction])
     label = if at == 0 { "{number}" } else { "" }
-    prove bytes == bytes_of(instruction)
-    print_listing_row(
-      label,
-      address.hex(4),
-      "{instruction}",
-      bytes.map(byte => byte.hex(2)).join(" "),
-    )
-    address += bytes.size
+    print_instruction(level_column(label), instruction, edit address)
   }
 }
 
-fn print_listing_row(level: Str, address: Str, instruction: Str, bytes: Str) {
-  claim io.printed() == row(level, address, instruction, bytes)
+fn level_column(label: Str) -> Text {
+  claim result == level_margin(label)
 
-  Console.print("{level.pad_start(5)}  {address.pad_end(7)}  {instruction.pad_end(12)}  {bytes}")
+  "{label.pad_start(5)}  "
+}
+
+// A student's program has no levels.
+fn print_plain_listing(instructions: [Instruction]) {
+  print_listing_row("", "address", "instruction", "bytes")
+  var address = 0
+  for instruction in instructions { print_instruction("", instruction, edit address) }
+  Console.print("")
+}
+
+fn print_instruction(margin: Str, instruction: Instruction, edit address: Int) {
+  proved require 0 <= address <= Int.max_value() - bytes_of(instruction).size
+  claim never panics
+  claim io.printed() == instruction_row(margin, instruction, old address)
+  claim address == old address + bytes_of(instruction).size
+
+  bytes = encoding.encode([instruction])
+  prove bytes == bytes_of(instruction)
+  print_listing_row(
+    margin,
+    address.hex(4),
+    "{instruction}",
+    bytes.map(byte => byte.hex(2)).join(" "),
+  )
+  address += bytes.size
+}
+
+fn print_listing_row(margin: Str, address: Str, instruction: Str, bytes: Str) {
+  claim io.printed() == row(margin, address, instruction, bytes)
+
+  Console.print("{margin}{address.pad_end(7)}  {instruction.pad_end(12)}  {bytes}")
 }
 
 fn print_cycle(cycle: Cycle) {

@@ -4,6 +4,7 @@ import io
 import printf
 import scan
 import system
+import ./assembler { BadInstruction, NoInstructions }
 import ./emulator
 import ./grammar
 import ./machine { Faulted, NoSingleAnswer, QueueTooSmall }
@@ -19,14 +20,21 @@ const max_typed_bytes = 4000
 
 type Capacity = Int where it >= 1, "has to be at least 1"
 
+// What the user writes in. Its name is the prompt.
+type Notation = formula | program
+
 // Runs an integer formula on a queue machine, and shows the queue after each cycle, front first.
 // With no FORMULA, it reads one from each line of standard input.
+// A program has load N, copy K, rotate, neg, add, sub, mul, div and rem, with commas between.
 data Options {
-  formula: cli.AnyText?,    // uses + - * / % ( ) and names, as in 'x = 7 - 3; x * (x + 1)'
+  text: cli.AnyText?,       // uses + - * / % ( ) and names, as in 'x = 7 - 3; x * (x + 1)'
+  program: Bool,            // run your own program in place of a formula, as in 'load 7, neg'
   capacity: Capacity = 16,  // how many values the queue holds
 }
 
-Options is cli.Cli { formula as "FORMULA", capacity as "-c --capacity N" }
+Options is cli.Cli {
+  text as "FORMULA", program as "-p --program", capacity as "-c --capacity N"
+}
 
 fn main() -> u8 {
   // Whatever else went wrong, all that's printed is written out, or the exit code says it wasn't.
@@ -45,34 +53,39 @@ fn main() -> u8 {
 }
 
 fn run(options: Options) -> u8 {
-  if options.formula is some(formula) {
-    run_formula(formula.text(), options.capacity) catch e {
+  notation: Notation = if options.program { :program } else { :formula }
+  if options.text is some(argument) {
+    run_text(notation, argument.text(), options.capacity) catch e {
       return report(no_answer_code, e.message)
     }
 
     0
   } else {
-    run_session(options.capacity) catch e { report(io_error_code, "{e}") }
+    run_session(notation, options.capacity) catch e { report(io_error_code, "{e}") }
   }
 }
 
 // Runs each line of standard input, and carries on past those with no answer. Returns the exit
 // code.
-fn run_session(capacity: Capacity) -> u8 fails io.Error {
+fn run_session(notation: Notation, capacity: Capacity) -> u8 fails io.Error {
   // What's run is the line that was just read, and never one that has filled a terminal's buffer of
   // 4,095 bytes, since the rest of it may have been dropped.
-  claim before run_formula(text, room) {
+  claim before run_text(written_in, text, room) {
     last io.Reader.read_line returned some(line)
       and text == line.utf8_lossy()
+      and written_in == notation
       and room == capacity
       and (line.size < 4095 or Terminal.is_terminal(:input) returned false)
   }
+
+  claim never uses emulator.emulate except [run_text]
+  claim never uses emulator.emulate_program except [run_text]
 
   is_typed = Terminal.is_terminal(:input)
   is_interactive = is_typed and Terminal.is_terminal(:output)
   var input = io.stdin(), line_number = 0, exit_code: u8 = 0
   loop {
-    if is_interactive { io.write_stdout("formula: ") }
+    if is_interactive { io.write_stdout("{notation.name}: ") }
     line = input.read_line() else break
     line_number += 1
     if is_typed and line.size > max_typed_bytes {
@@ -86,10 +99,10 @@ fn run_session(capacity: Capacity) -> u8 fails io.Error {
     text = line.utf8_lossy()
     if text.is_blank() { continue }
     if not is_interactive {
-      Console.print("formula: {printf.replace_control_chars(text.replace("\t", " "))}")
+      Console.print("{notation.name}: {printf.replace_control_chars(text.replace("\t", " "))}")
     }
 
-    run_formula(text, capacity) catch e {
+    run_text(notation, text, capacity) catch e {
       exit_code = report(no_answer_code, "line {line_number}: {e.message}")
     }
 
@@ -101,6 +114,21 @@ fn run_session(capacity: Capacity) -> u8 fails io.Error {
 }
 
 type NoAnswer { message: Text }
+
+fn run_text(notation: Notation, text: Str, capacity: Capacity) fails NoAnswer {
+  claim before run_formula(given, room) {
+    notation is :formula and given == text and room == capacity
+  }
+
+  claim before run_program(given, room) {
+    notation is :program and given == text and room == capacity
+  }
+
+  match notation {
+    :formula => run_formula(text, capacity)
+    :program => run_program(text, capacity)
+  }
+}
 
 fn run_formula(text: Str, capacity: Capacity) fails NoAnswer {
   claim never panics
@@ -120,15 +148,39 @@ fn run_formula(text: Str, capacity: Capacity) fails NoAnswer {
   emulator.emulate(parser.parse(text), capacity) catch failure {
     message = match failure {
       scan.ParseError(e) => "{position_of(e)}: {e.message}"
-      QueueTooSmall(e) =>
-        "this formula needs a queue capacity of {e.needed}, but --capacity is {capacity}"
-      Faulted(e) => "{e.instruction} faulted in cycle {e.cycle}: {e.fault.message}"
-      NoSingleAnswer(e) =>
-        "the program leaves {e.values_left} values, but an answer needs exactly 1"
+      QueueTooSmall(e) => refusal_message(:formula, e, capacity)
+      Faulted(e) => fault_message(e)
+      NoSingleAnswer(e) => values_left_message(e)
     }
 
     fail NoAnswer { message }
   }
+}
+
+fn run_program(text: Str, capacity: Capacity) fails NoAnswer {
+  emulator.emulate_program(assembler.assemble(text), capacity) catch failure {
+    message: Text = match failure {
+      BadInstruction(e) => "instruction {e.number}: {e.mistake.message}"
+      NoInstructions(_) => "the program has no instructions"
+      QueueTooSmall(e) => refusal_message(:program, e, capacity)
+      Faulted(e) => fault_message(e)
+      NoSingleAnswer(e) => values_left_message(e)
+    }
+
+    fail NoAnswer { message }
+  }
+}
+
+fn refusal_message(notation: Notation, refusal: QueueTooSmall, capacity: Capacity) -> Text {
+  "this {notation.name} needs a queue capacity of {refusal.needed}, but --capacity is {capacity}"
+}
+
+fn fault_message(faulted: Faulted) -> Text {
+  "{faulted.instruction} faulted in cycle {faulted.cycle}: {faulted.fault.message}"
+}
+
+fn values_left_message(ending: NoSingleAnswer) -> Text {
+  "the program leaves {ending.values_left} values, but an answer needs exactly 1"
 }
 
 fn position_of(error: scan.ParseError) -> Text {

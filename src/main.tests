@@ -130,3 +130,112 @@ test "a terminal gets a prompt" with scenarios {
     expect run_command("", input: "7-3\n", has_terminal: true).stdout.starts_with("formula: level")
   })
 }
+
+// ## A student's own program
+
+test "a missing operand stops a program after the last whole cycle" with scenarios {
+  stdout = """
+    address  instruction   bytes
+    0000     load 7        01 07
+    0002     load 3        01 03
+    0004     add           10
+    0005     sub           11
+    0006     load 1        01 01
+
+    cycle 1  load 7, load 3
+      queue  [7, 3]
+    cycle 2  add
+      queue  [10]
+
+    """
+  with_tool(() => {
+    expect run_command("-p 'load 7, load 3, add, sub, load 1'")
+      == CommandResult { ..refusal("sub faulted in cycle 3: too few values in the queue"), stdout }
+  })
+}
+
+test "a program that leaves several values gets all its cycles, but no totals" with scenarios {
+  stdout = """
+    address  instruction   bytes
+    0000     load 5        01 05
+    0002     copy 0        02 00
+
+    cycle 1  load 5
+      queue  [5]
+    cycle 2  copy 0
+      queue  [5, 5]
+
+    """
+  with_tool(() => {
+    expect run_command("-p 'load 5, copy 0'") == CommandResult {
+      ..refusal("the program leaves 2 values, but an answer needs exactly 1"),
+      stdout,
+    }
+  })
+}
+
+test "a program's need is counted past a division by zero, up to a missing operand" with scenarios {
+  program = "load 1, load 0, div, load 2, load 3, load 4, copy 9, load 5, load 6"
+  with_tool(() => {
+    expect run_command("--program --capacity 3 '{program}'")
+      == refusal("this program needs a queue capacity of 4, but --capacity is 3")
+    expect run_command("--program --capacity 4 '{program}'").stderr
+      == "queue-machine: div faulted in cycle 2: division by zero\n"
+  })
+}
+
+test "a bad instruction or an empty program is refused before the run" with scenarios {
+  with_tool(() => {
+    expect run_command("-p 'load 7,, load 3, copy -1, swap'")
+      == refusal("instruction 3: copy takes one integer that's at least 0 and fits in 64 bits")
+    expect run_command("-p '{each("", " , ")}'") == refusal("the program has no instructions")
+  })
+}
+
+test "the farthest copy is listed, and then lacks its operand" with scenarios {
+  with_tool(() => {
+    result = run_command("-p 'load 1, copy 9223372036854775807'")
+    expect result.stdout.contains("copy 9223372036854775807  02 ff ff ff ff ff ff ff ff ff 00\n")
+    expect result.exit_code == 1
+      and result.stderr
+        == "queue-machine: copy 9223372036854775807 faulted in cycle 2: too few values in the queue\n"
+  })
+}
+
+test "each line of standard input is a program of its own, at the given capacity" with scenarios {
+  with_tool(() => {
+    last = run_command("-p -c 1 'load 5, neg'").stdout
+    expect last.ends_with(
+      "answer: -5\ncode size: 3 bytes, 2 instructions\ncycles: 2\ngreatest queue length: 1 of 1\n"
+    )
+    expect run_command("-p -c 1", input: "7-3\n \n,\nload 1,load 2\nload 5,\tneg\r\n")
+      == CommandResult {
+        exit_code: 1,
+        stdout: "program: 7-3\n\nprogram: ,\n\nprogram: load 1,load 2\n\n"
+          + "program: load 5, neg\n{last}\n",
+        stderr: """
+          queue-machine: line 1: instruction 1: expected load, copy, rotate, neg, add, sub, mul, div or rem
+          queue-machine: line 3: the program has no instructions
+          queue-machine: line 4: this program needs a queue capacity of 2, but --capacity is 1
+
+          """,
+      }
+  })
+}
+
+test "a terminal is prompted for programs, and keeps its limit on a line" with scenarios {
+  with_tool(() => {
+    answered = run_command("-p 'load 5'").stdout
+    input = "{"load 5".pad_end(4000)}\n{"load 5".pad_end(4001)}\n"
+    result = run_command("-p", input: input, has_terminal: true)
+    expect result.exit_code == 1 and result.stdout.starts_with("program: {answered}\nprogram: ")
+    expect (result.stdout + result.stderr).contains("line 2: a terminal may cut a line this long")
+    expect result.stdout.count("answer") == 1
+  })
+}
+
+test "the help describes programs" with scenarios {
+  with_tool(() => {
+    expect run_command("--help").stdout.contains("-p, --program")
+  })
+}

@@ -2,7 +2,7 @@
 part of emulator
 
 spec fn listing(program: [Instruction], level_sizes: [Size]) -> [u8] {
-  row("level", "address", "instruction", "bytes")
+  row(level_margin("level"), "address", "instruction", "bytes")
     + rows_of_levels(program, level_sizes, 1, 0)
     + "\n"
 }
@@ -17,20 +17,19 @@ spec fn rows_of_levels(program: [Instruction], sizes: [Size], number: Int, addre
 
 spec fn rows_of_level(level: [Instruction], label: [u8], address: Int) -> [u8] {
   first = level.first() else return []
-  bytes = bytes_of(first)
-  row(label, hex(address, 4), text_of(first), bytes.map(byte => hex(byte, 2)).join(" "))
-    + rows_of_level(level[1..], "", address + bytes.size)
+  instruction_row(level_margin(label), first, address)
+    + rows_of_level(level[1..], "", address + bytes_of(first).size)
 }
 
-spec fn row(level: [u8], address: [u8], instruction: [u8], bytes: [u8]) -> [u8] {
-  level.pad_start(5, ' ')
-    + "  "
-    + address.pad_end(7, ' ')
-    + "  "
-    + instruction.pad_end(12, ' ')
-    + "  "
-    + bytes
-    + "\n"
+spec fn level_margin(label: [u8]) -> [u8] { label.pad_start(5, ' ') + "  " }
+
+spec fn instruction_row(margin: [u8], instruction: Instruction, address: Int) -> [u8] {
+  bytes = bytes_of(instruction).map(byte => hex(byte, 2)).join(" ")
+  row(margin, hex(address, 4), text_of(instruction), bytes)
+}
+
+spec fn row(margin: [u8], address: [u8], instruction: [u8], bytes: [u8]) -> [u8] {
+  margin + address.pad_end(7, ' ') + "  " + instruction.pad_end(12, ' ') + "  " + bytes + "\n"
 }
 
 spec fn hex(number: Int, width: u8) -> [u8] {
