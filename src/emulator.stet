@@ -1,6 +1,7 @@
 // Takes a formula or a student's program through the machine, and prints what happens.
 import io
 import ./compiler
+import ./decompiler
 import ./encoding { bytes_of }
 import ./formula { Formula }
 import ./instruction { Instruction, text_of }
@@ -73,6 +74,7 @@ pub fn emulate_program(instructions: [Instruction], capacity: Int)
   code = encoding.encode(instructions)
   machine = Machine.load(code, capacity)
   print_plain_listing(machine.program)
+  if decompiler.decompile(machine.program) is some(formula) { print_formula(formula) }
   finish = machine.run(cycle => print_cycle(cycle))
   print_summary(finish, code.size, machine)
 }
@@ -156,6 +158,11 @@ fn print_listing_row(margin: Str, address: Str, instruction: Str, bytes: Str) {
   claim io.printed() == row(margin, address, instruction, bytes)
 
   Console.print("{margin}{address.pad_end(7)}  {instruction.pad_end(12)}  {bytes}")
+}
+
+fn print_formula(formula: Str) {
+  Console.print("computes: {formula}")
+  Console.print("")
 }
 
 fn print_cycle(cycle: Cycle) {

@@ -133,6 +133,105 @@ test "a terminal gets a prompt" with scenarios {
 
 // ## A student's own program
 
+test "a program in stack order is shown what it really computes" with scenarios {
+  stdout = """
+    address  instruction   bytes
+    0000     load 7        01 07
+    0002     load 3        01 03
+    0004     sub           11
+    0005     load 2        01 02
+    0007     load 1        01 01
+    0009     add           10
+    000a     mul           12
+
+    computes: 1 * ((7 - 3) + 2)
+
+    cycle 1  load 7, load 3
+      queue  [7, 3]
+    cycle 2  sub, load 2, load 1
+      queue  [4, 2, 1]
+    cycle 3  add
+      queue  [1, 6]
+    cycle 4  mul
+      queue  [6]
+
+    answer: 6
+    code size: 11 bytes, 7 instructions
+    cycles: 4
+    greatest queue length: 3 of 16
+
+    """
+  with_tool(() => {
+    expect run_command("--program 'load 7, load 3, sub, load 2, load 1, add, mul'")
+      == CommandResult { stdout }
+  })
+}
+
+test "a program's copied values are named in its formula" with scenarios {
+  program =
+    "load 7\nload  -3\n\nsub, load 100,\ncopy 1, copy 0,\trotate, neg, copy 1, mul, add, sub, add"
+  stdout = """
+    address  instruction   bytes
+    0000     load 7        01 07
+    0002     load -3       01 7d
+    0004     sub           11
+    0005     load 100      01 e4 00
+    0008     copy 1        02 01
+    000a     copy 0        02 00
+    000c     rotate        03
+    000d     neg           04
+    000e     copy 1        02 01
+    0010     mul           12
+    0011     add           10
+    0012     sub           11
+    0013     add           10
+
+    computes: t1 = 7 - -3; t2 = 100; (t1 + -(t2)) + (t1 - (t2 * t1))
+
+    cycle 1  load 7, load -3
+      queue  [7, -3]
+    cycle 2  sub, load 100
+      queue  [10, 100]
+    cycle 3  copy 1, copy 0, rotate, neg
+      queue  [100, 10, 10, -100]
+    cycle 4  copy 1, mul, add
+      queue  [10, 1000, -90]
+    cycle 5  sub
+      queue  [-90, -990]
+    cycle 6  add
+      queue  [-1080]
+
+    answer: -1080
+    code size: 20 bytes, 13 instructions
+    cycles: 6
+    greatest queue length: 4 of 16
+
+    """
+  with_tool(() => {
+    expect run_command("-p '{program}'") == CommandResult { stdout }
+  })
+}
+
+test "a program's formula is shown even if its arithmetic faults" with scenarios {
+  stdout = """
+    address  instruction   bytes
+    0000     load 1        01 01
+    0002     load 0        01 00
+    0004     div           13
+    0005     neg           04
+
+    computes: -(1 / 0)
+
+    cycle 1  load 1, load 0
+      queue  [1, 0]
+
+    """
+  with_tool(() => {
+    expect run_command("-p 'load 1, load 0, div, neg'")
+      == CommandResult { ..refusal("div faulted in cycle 2: division by zero"), stdout }
+  })
+}
+
 test "a missing operand stops a program after the last whole cycle" with scenarios {
   stdout = """
     address  instruction   bytes
@@ -199,6 +298,68 @@ test "the farthest copy is listed, and then lacks its operand" with scenarios {
     expect result.exit_code == 1
       and result.stderr
         == "queue-machine: copy 9223372036854775807 faulted in cycle 2: too few values in the queue\n"
+  })
+}
+
+test "a session echoes each program, and carries on past one that fails" with scenarios {
+  input = "load 5, copy 0, mul\n\nadd\nload 7, load 3, load 2, load 1, sub, add, mul\n"
+  stdout = """
+    program: load 5, copy 0, mul
+    address  instruction   bytes
+    0000     load 5        01 05
+    0002     copy 0        02 00
+    0004     mul           12
+
+    computes: t1 = 5; t1 * t1
+
+    cycle 1  load 5
+      queue  [5]
+    cycle 2  copy 0
+      queue  [5, 5]
+    cycle 3  mul
+      queue  [25]
+
+    answer: 25
+    code size: 5 bytes, 3 instructions
+    cycles: 3
+    greatest queue length: 2 of 16
+
+    program: add
+    address  instruction   bytes
+    0000     add           10
+
+
+    program: load 7, load 3, load 2, load 1, sub, add, mul
+    address  instruction   bytes
+    0000     load 7        01 07
+    0002     load 3        01 03
+    0004     load 2        01 02
+    0006     load 1        01 01
+    0008     sub           11
+    0009     add           10
+    000a     mul           12
+
+    computes: (7 - 3) * (2 + 1)
+
+    cycle 1  load 7, load 3, load 2, load 1
+      queue  [7, 3, 2, 1]
+    cycle 2  sub, add
+      queue  [4, 3]
+    cycle 3  mul
+      queue  [12]
+
+    answer: 12
+    code size: 11 bytes, 7 instructions
+    cycles: 3
+    greatest queue length: 4 of 16
+
+
+    """
+  with_tool(() => {
+    expect run_command("--program", input: input) == CommandResult {
+      ..refusal("line 3: add faulted in cycle 1: too few values in the queue"),
+      stdout,
+    }
   })
 }
 
