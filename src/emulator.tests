@@ -1,6 +1,7 @@
 // Compares what the command prints with a plain model that calls none of the program's code. The
 // model evaluates a generated formula directly, runs the listed bytes on a machine of its own, and
-// works out from those bytes all that should have been printed.
+// works out from those bytes all that should have been printed. It does the same for a student's
+// generated program.
 import server/scenarios { CommandResult, run_command }
 import ./main as command
 
@@ -133,6 +134,15 @@ fn run_plainly(program: [Decoded]) -> PlainRun {
   var queue = List<Slot>(), issued = List<Text>(), cycles = List<PlainCycle>()
   for instruction in program {
     opcode = instruction.bytes[0]
+    if queue.size < instruction.takes or (opcode == 2 and queue.size <= instruction.number) {
+      if not issued.is_empty() {
+        cycles.push(PlainCycle { issued, queue: queue.map(slot => slot.value) })
+      }
+
+      fault = "{instruction.text} faulted in cycle {cycles.size + 1}: too few values in the queue"
+      return PlainRun { cycles, fault }
+    }
+
     operands: List<Slot> = if opcode == 2 {
       [queue[instruction.number]]
     } else {
@@ -187,14 +197,18 @@ fn levels_of(program: [Decoded]) -> List<[Decoded]> {
   levels.reversed()
 }
 
+fn expected_row(instruction: Decoded, address: Int) -> Text {
+  var row = "{address.hex(4).pad_end(7)}  {instruction.text.pad_end(12)} "
+  for byte in instruction.bytes { row += " {byte.hex(2)}" }
+  row + "\n"
+}
+
 fn expected_listing(program: [Decoded]) -> Text {
   var listing = "level  address  instruction   bytes\n", address = 0
   for at, level in levels_of(program) {
     var label = "{at + 1}"
     for instruction in level {
-      listing += "{label.pad_start(5)}  {address.hex(4).pad_end(7)}  {instruction.text.pad_end(12)} "
-      for byte in instruction.bytes { listing += " {byte.hex(2)}" }
-      listing += "\n"
+      listing += "{label.pad_start(5)}  {expected_row(instruction, address)}"
       address += instruction.bytes.size
       label = ""
     }
@@ -310,4 +324,176 @@ test "a hundred values that are used in two opposite orders match the model" wit
 
   definitions = List.filled_by(100, i => "v{i} = {i * i}; ").join("")
   check_with_tool(Term { text: definitions + row[0].text, value: row[0].value })
+}
+
+// ## A student's own program
+
+type Move = load(Int) | load_small(i8) | copy(u8) | rotate | neg | combine(Symbol)
+
+// Most generated programs would soon lack an operand, so one with `has_operands` leaves out the
+// moves that do. One with `leaves_one` ends by subtracting all that's left.
+fn program_from(moves: [Move], has_operands: Bool, leaves_one: Bool) -> List<Text> {
+  var program: List<Text> = ["load 7"], queued = 1
+  for move in moves {
+    (text, takes): (Text, Int) = match move {
+      :load(number) => ("load {number}", 0)
+      :load_small(number) => ("load {number}", 0)
+      :copy(place) => ("copy {Int(place) % if has_operands { queued } else { 4 }}", 0)
+      :rotate => ("rotate", 1)
+      :neg => ("neg", 1)
+      :combine(symbol) => (symbol.mnemonic, 2)
+    }
+
+    if has_operands and takes > queued { continue }
+    program.push(text)
+    queued += 1 - takes
+  }
+
+  if leaves_one {
+    for _ in 1..queued { program.push("sub") }
+  }
+
+  program
+}
+
+// The greatest length of the queue, when ones and products stand in so that no arithmetic faults.
+fn expected_need(program: [Decoded]) -> Int {
+  harmless = program.map(instruction => match instruction.bytes[0] {
+    1 => decode_first([1, 1])
+    2..=4 => instruction
+    else => decode_first([Symbol.times.opcode])
+  })
+
+  run_plainly(harmless).cycles.map(cycle => cycle.queue.size).max() else 0
+}
+
+// The positions of the instructions whose values are copied, or none if an operand is missing.
+fn copied_makers(program: [Decoded]) -> Set<Int>? {
+  var queue = List<Int>(), copied = Set<Int>()
+  for at, instruction in program {
+    if queue.size < instruction.takes { return none }
+    opcode = instruction.bytes[0]
+    maker = if opcode is 2 | 3 { try queue.get(instruction.number) } else { at }
+    if opcode == 2 { copied.add(maker) }
+    queue.remove_range(0, instruction.takes)
+    queue.push(maker)
+  }
+
+  copied
+}
+
+data Written { text: Text, is_binary: Bool = false }
+
+fn Written.as_operand(self) -> Text {
+  if @is_binary { "({@text})" } else { @text }
+}
+
+// Runs the program on a queue of texts.
+fn expected_formula(program: [Decoded]) -> Text? {
+  copied = try copied_makers(program)
+  var queue = List<Written>(), definitions = List<Text>()
+  for at, instruction in program {
+    opcode = instruction.bytes[0]
+    var value = match opcode {
+      1 => Written { text: "{instruction.number}" }
+      2 | 3 => queue[instruction.number]
+      4 => Written { text: "-({queue[0].text})" }
+      else => Written {
+        text: "{queue[0].as_operand()} {symbol_for(opcode).text} {queue[1].as_operand()}",
+        is_binary: true,
+      }
+    }
+
+    if copied.has(at) {
+      name = "t{definitions.size + 1}"
+      definitions.push("{name} = {value.text}; ")
+      value = Written { text: name }
+    }
+
+    queue.remove_range(0, instruction.takes)
+    queue.push(value)
+  }
+
+  if queue.size == 1 { definitions.join("") + queue[0].text } else { none }
+}
+
+fn expected_result(program: [Decoded], capacity: Int) -> CommandResult {
+  need = expected_need(program)
+  if need > capacity {
+    return failure("this program needs a queue capacity of {need}, but --capacity is {capacity}")
+  }
+
+  var stdout = "address  instruction   bytes\n", code_size = 0
+  for instruction in program {
+    stdout += expected_row(instruction, code_size)
+    code_size += instruction.bytes.size
+  }
+
+  if expected_formula(program) is some(formula) { stdout += "\ncomputes: {formula}\n" }
+  run = run_plainly(program)
+  stdout += "\n{expected_cycles(run.cycles)}"
+  if run.fault is some(message) { return failure(message, stdout) }
+  left = run.cycles[run.cycles.size - 1].queue
+  if left.size != 1 {
+    return failure("the program leaves {left.size} values, but an answer needs exactly 1", stdout)
+  }
+
+  stdout += """
+
+    answer: {left[0]}
+    code size: {code_size.with_commas()} bytes, {program.size.with_noun("instruction")}
+    cycles: {run.cycles.size}
+    greatest queue length: {need} of {capacity}
+
+    """
+  CommandResult { stdout }
+}
+
+fn answer_line(result: CommandResult) -> Text? {
+  try result.stdout.lines().first_where(line => line.starts_with("answer: "))
+}
+
+fn check_program(written: [Text]) {
+  arguments = "-p '{written.join(", ")}'"
+  result = run_command("-c 1000000 {arguments}")
+  program = decode_all(listed_bytes(result.stdout))
+  expect program.map(instruction => instruction.text) == written
+  expect result == expected_result(program, 1000000)
+  need = expected_need(program)
+  for capacity in [need - 1, need].filter(capacity => capacity >= 1) {
+    expect run_command("-c {capacity} {arguments}") == expected_result(program, capacity)
+  }
+
+  // Entered as a formula, what it computes gives the same answer, or faults too.
+  if expected_formula(program) is some(formula) {
+    entered = run_command("-c 1000000 '{formula}'")
+    expect answer_line(entered) == answer_line(result)
+    expect entered.stderr.contains("faulted") == result.stderr.contains("faulted")
+  }
+}
+
+test "a program's whole output matches the model" (
+  moves: List<Move>,
+  has_operands: Bool,
+  leaves_one: Bool,
+) with scenarios {
+  written = program_from(moves, has_operands, leaves_one)
+  scenarios.run(command.main, autostart: false, () => check_program(written))
+}
+
+test "every short program matches the model" with scenarios {
+  choices: List<Text> = ["load 0", "copy 0", "copy 1", "rotate", "neg", "div"]
+  written: List<Text> = [
+    each("load -9223372036854775808", "neg"),
+    each(choices),
+    each(choices),
+    each(choices),
+  ]
+  scenarios.run(command.main, autostart: false, () => check_program(written))
+}
+
+test "a program with a hundred names matches the model" with scenarios {
+  var written: List<Text> = ["load 1"]
+  for _ in 0..100 { written += ["copy 0", "mul", "neg"] }
+  scenarios.run(command.main, autostart: false, () => check_program(written))
 }
