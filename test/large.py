@@ -1,14 +1,14 @@
 #!/usr/bin/env python3
-"""Runs formulas that are far larger than a student's through the built program, $PROGRAM."""
+"""Runs formulas and programs far larger than a student's through the built tool, $PROGRAM."""
 import os
 import re
 import subprocess
 import time
 
 
-def run(formula, capacity):
-    command = [os.environ["PROGRAM"], "--capacity", str(capacity)]
-    return subprocess.run(command, input=formula, capture_output=True, text=True)
+def run(text, capacity, *options):
+    command = [os.environ["PROGRAM"], "--capacity", str(capacity), *options]
+    return subprocess.run(command, input=text, capture_output=True, text=True)
 
 
 def check_totals(name, output):
@@ -35,6 +35,20 @@ def check(name, formula, answer, needed):
     print(f"{name}: {time.monotonic() - start:.2f} s")
 
 
+def check_program(name, program, formula, answer):
+    """The formula that's shown has to be this one, and give the same answer when it's entered."""
+    start = time.monotonic()
+    result = run(", ".join(program), 16, "--program")
+    seconds = time.monotonic() - start
+    assert result.returncode == 0, (name, result.stderr)
+    assert f"\n\ncomputes: {formula}\n\ncycle 1 " in result.stdout, name
+    assert f"\nanswer: {answer}\n" in result.stdout, (name, result.stdout[-200:])
+    assert f" bytes, {len(program):,} instructions\n" in result.stdout, name
+    assert seconds < 10, (name, seconds)
+    assert f"\nanswer: {answer}\n" in run(formula, 16).stdout, name
+    print(f"{name}: {seconds:.2f} s")
+
+
 def balanced_sum(terms):
     while len(terms) > 1:
         terms = [f"({left}+{right})" for left, right in zip(terms[::2], terms[1::2])]
@@ -57,3 +71,24 @@ check("crossed", definitions + balanced_sum(names + names[::-1]), 2 * sum(range(
 # Each value rotates through every level between its two uses, which makes a million instructions.
 names, definitions = define_names(1000)
 check("carried", definitions + "+".join(names + names[::-1]), 2 * sum(range(1000)), 1002)
+
+check_program("negated", ["load 5"] + ["neg"] * size, "-(" * size + "5" + ")" * size, 5)
+check_program("rotated", ["load 5"] + ["rotate"] * size, "5", 5)
+check_program(
+    "nested on the left",
+    ["load 0"] + ["load 1", "sub"] * size,
+    "(" * (size - 1) + "0 - 1" + ") - 1" * (size - 1),
+    -size,
+)
+check_program(
+    "nested on the right",
+    ["load 5"] + ["load 1", "rotate", "sub"] * size,
+    "1 - (" * (size - 1) + "1 - 5" + ")" * (size - 1),
+    5,
+)
+
+# Without names, this formula would double in length with each copy.
+squares = "".join(f"t{i + 1} = t{i} * t{i}; " for i in range(1, size))
+check_program(
+    "squared", ["load 1"] + ["copy 0", "mul"] * size, f"t1 = 1; {squares}t{size} * t{size}", 1
+)
