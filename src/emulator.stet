@@ -4,7 +4,7 @@ import ./compiler
 import ./decompiler
 import ./encoding { bytes_of }
 import ./formula { Formula }
-import ./instruction { Instruction, text_of }
+import ./instruction { Instruction, outcome, queue_after, text_of }
 import ./issue { peak_length }
 import ./machine {
   Cycle, Faulted, Finish, Machine, NoSingleAnswer, QueueTooSmall, is_first_fault, steps_of,
@@ -71,6 +71,48 @@ pub fn emulate(formula: Formula, capacity: Int) fails QueueTooSmall | Faulted | 
 // Runs a student's program exactly as it's written.
 pub fn emulate_program(instructions: [Instruction], capacity: Int)
     fails QueueTooSmall | Faulted | NoSingleAnswer {
+  // It ends as it would if its instructions ran one at a time.
+  claim before print_summary(finish, _, _) { outcome(instructions, []) == finish.answer }
+  claim if fails Faulted(_) | NoSingleAnswer(_) { outcome(instructions, []) is none }
+  claim if fails NoSingleAnswer(e) {
+    queue_after(instructions, []) is some(left) and left.size == e.values_left
+  }
+
+  // It's refused exactly if it would overflow, with the capacity that it needs.
+  spec needed = peak_length(instructions, 0)
+  spec fits = needed <= capacity
+  claim if fails QueueTooSmall(refusal) { refusal.needed == needed and not fits } else { fits }
+
+  // The cycles that are printed are its own, with none left out.
+  spec steps = steps_of(instructions, [], 1)
+  claim before print_cycle(cycle) {
+    print_plain_listing called
+      and steps.get(print_cycle.calls.size) == cycle.step()
+      and cycle.queue.size <= capacity
+  }
+
+  claim print_cycle.calls.size == if fits { steps.size } else { 0 }
+  claim if fails Faulted(faulted) {
+    faulted.cycle == steps.size + 1 and is_first_fault(instructions, [], faulted)
+  }
+
+  // Before them come its listing and any formula, and after them its totals. Nothing else is
+  // printed.
+  claim print_plain_listing.calls.size == if fits { 1 } else { 0 }
+  claim before print_plain_listing(listed) { listed == instructions }
+  claim before print_formula(_) { print_plain_listing called and print_cycle never called }
+  claim print_summary.calls.size == if succeeds { 1 } else { 0 }
+  claim before print_summary(finish, code_size, loaded) {
+    print_cycle.calls.size == steps.size
+      and finish.cycle_count == steps.size
+      and finish.greatest_length == needed
+      and code_size == instructions.flat_map(bytes_of).size
+      and loaded.program == instructions
+      and loaded.capacity == capacity
+  }
+
+  claim never uses Console except [print_plain_listing, print_formula, print_cycle, print_summary]
+
   code = encoding.encode(instructions)
   machine = Machine.load(code, capacity)
   print_plain_listing(machine.program)
@@ -131,9 +173,20 @@ fn level_column(label: Str) -> Text {
 
 // A student's program has no levels.
 fn print_plain_listing(instructions: [Instruction]) {
+  proved require instructions.flat_map(bytes_of).size <= Int.max_value()
+  claim never panics
+  claim io.printed() == plain_listing(instructions)
+
   print_listing_row("", "address", "instruction", "bytes")
   var address = 0
-  for instruction in instructions { print_instruction("", instruction, edit address) }
+  for at, instruction in instructions {
+    invariant address == instructions[..at].flat_map(bytes_of).size
+    invariant io.printed() is some(out)
+      and out + plain_rows(instructions[at..], address) + "\n" == plain_listing(instructions)
+
+    print_instruction("", instruction, edit address)
+  }
+
   Console.print("")
 }
 
@@ -161,6 +214,8 @@ fn print_listing_row(margin: Str, address: Str, instruction: Str, bytes: Str) {
 }
 
 fn print_formula(formula: Str) {
+  claim io.printed() == formula_lines(formula)
+
   Console.print("computes: {formula}")
   Console.print("")
 }

@@ -23,6 +23,15 @@ spec fn rows_of_level(level: [Instruction], label: [u8], address: Int) -> [u8] {
 
 spec fn level_margin(label: [u8]) -> [u8] { label.pad_start(5, ' ') + "  " }
 
+spec fn plain_listing(program: [Instruction]) -> [u8] {
+  row("", "address", "instruction", "bytes") + plain_rows(program, 0) + "\n"
+}
+
+spec fn plain_rows(program: [Instruction], address: Int) -> [u8] {
+  first = program.first() else return []
+  instruction_row("", first, address) + plain_rows(program[1..], address + bytes_of(first).size)
+}
+
 spec fn instruction_row(margin: [u8], instruction: Instruction, address: Int) -> [u8] {
   bytes = bytes_of(instruction).map(byte => hex(byte, 2)).join(" ")
   row(margin, hex(address, 4), text_of(instruction), bytes)
@@ -35,6 +44,8 @@ spec fn row(margin: [u8], address: [u8], instruction: [u8], bytes: [u8]) -> [u8]
 spec fn hex(number: Int, width: u8) -> [u8] {
   if 0 <= number <= Int.max_value() { number.hex(width).bytes } else { [] }
 }
+
+spec fn formula_lines(formula: [u8]) -> [u8] { "computes: " + formula + "\n\n" }
 
 spec fn cycle_lines(step: machine.Step) -> [u8] {
   label = "cycle " + signed_decimal(step.number)
