@@ -2,14 +2,23 @@
 //
 // What's left to write waits in a list and not on the call stack, so there's no limit on nesting.
 import ./arithmetic { Operator }
-import ./formula { Node, NodeId }
-import ./instruction { Instruction }
+import ./compiler { worked_out }
+import ./formula { Expression, Node, NodeId, adding_keeps_expressions, expression_of }
+import ./instruction { Instruction, leaves_one_value }
+
+part proofs/decompiler
 
 // Returns none if the program lacks an operand, or doesn't leave exactly one value.
 pub fn decompile(program: [Instruction]) -> Text? {
+  claim terminates
+  claim never panics
+  claim (result is not none) == leaves_one_value(program, 0)
+
   values = try trace_values(program)
   var text = ""
   for id, label in values.labels {
+    invariant text + values.text_from(id) == values.text_from(0)
+
     number = label else continue
     text.add("t{number} = ")
     values.write(id, edit text)
@@ -21,12 +30,29 @@ pub fn decompile(program: [Instruction]) -> Text? {
 }
 
 // The values that a program makes, in order. One that's copied has a label, which is 1 for t1.
-data Values { nodes: List<Node>, labels: List<Size?>, answer: NodeId }
+type Values { nodes: List<Node>, labels: List<Size?>, answer: NodeId }
+  claim @answer < @nodes.size and @labels.size == @nodes.size
+  claim every id, node in @nodes { node.has_operands_before(id) }
+  claim are_distinct(@labels)
 
 // Runs the program on a queue of nodes in place of numbers.
 fn trace_values(program: [Instruction]) -> Values? {
+  claim never panics
+  claim (result is not none) == leaves_one_value(program, 0)
+  claim if result is some(values) {
+    worked_out(program, []) == expression_of(values.nodes, values.answer)
+  }
+
   var nodes = List<Node>(), is_copied = List<Bool>(), queue = Deque<NodeId>()
-  for instruction in program {
+  for at, instruction in program {
+    invariant is_copied.size == nodes.size and every id in queue.items() { id < nodes.size }
+    invariant every id, node in nodes { node.has_operands_before(id) }
+    invariant leaves_one_value(program[at..], queue.size) == leaves_one_value(program, 0)
+    invariant worked_out(program[at..], expressions_of(nodes, queue.items()))
+      == worked_out(program, [])
+
+    spec earlier = nodes
+    spec waiting = queue.items()
     if not instruction.has_operands(queue.size) { return none }
     var appended: NodeId = nodes.size
     match instruction {
@@ -41,8 +67,14 @@ fn trace_values(program: [Instruction]) -> Values? {
     }
 
     is_copied.grow_to(nodes.size, false)
-    for _ in 0..instruction.takes() { queue.pop_front() }
+    for taken in 0..instruction.takes() {
+      invariant queue.items() == waiting[taken..]
+
+      queue.pop_front()
+    }
+
     queue.push_back(appended)
+    proof traces_step(program[at..], earlier, waiting, nodes, appended)
   }
 
   if queue.size != 1 { return none }
@@ -50,8 +82,14 @@ fn trace_values(program: [Instruction]) -> Values? {
 }
 
 fn label_in_order(is_copied: [Bool]) -> List<Size?> {
+  claim never panics
+  claim result.size == is_copied.size and are_distinct(result)
+
   var labels = List<Size?>(), count: Size = 0
-  for needs_label in is_copied {
+  for at, needs_label in is_copied {
+    invariant labels.size == at and count <= at and are_distinct(labels)
+    invariant every label in labels { (label else 0) <= count }
+
     if needs_label { count += 1 }
     labels.push(if needs_label { count } else { none })
   }
@@ -72,8 +110,17 @@ table symbol_for(operator: Operator) -> Str {
 
 // Writes the load or the operation that makes a value, even if the value has a name.
 fn Values.write(self, id: NodeId, edit text: Text) {
+  proved require id < @nodes.size
+  claim terminates
+  claim never panics
+  claim text == old text + @operation_text(id)
+
   var pending: List<Piece> = [:operation(id)]  // The next piece is last.
   while pending.pop() is some(piece) {
+    decreases @weight_of(pending)
+    invariant @has_nodes(pending)
+    invariant text + @pending_text(pending) == old text + @operation_text(id)
+
     match piece {
       :open => text.add("(")
       :close => text.add(")")
@@ -96,6 +143,11 @@ fn Values.write(self, id: NodeId, edit text: Text) {
 }
 
 fn Values.push_operand(self, id: NodeId, edit pending: List<Piece>) {
+  proved require id < @nodes.size and @has_nodes(pending)
+  claim @has_nodes(pending)
+  claim @pending_text(pending) == @operand_text(id) + @pending_text(old pending)
+  claim @weight_of(pending) <= @weight_of(old pending) + @weight(id) + 2
+
   if @labels[id] is none and @nodes[id] is :binary(_, _, _) {
     pending.extend([:close, :operation(id), :open])
   } else {

@@ -84,6 +84,15 @@ pub spec fn expression_of(nodes: [Node], id: Int) -> Expression {
   }
 }
 
+pub spec fn keeps_expressions(nodes: [Node], longer: [Node]) -> Bool {
+  nodes.size <= longer.size
+    and every id in 0..nodes.size { expression_of(longer, id) == expression_of(nodes, id) }
+}
+
+pub proof fn adding_keeps_expressions(nodes: [Node], node: Node) {
+  claim keeps_expressions(nodes, nodes + [node])
+}
+
 pub proof fn has_value_of_expression(formula: Formula, id: NodeId) {
   require id < formula.nodes.size
   decreases id

@@ -3,7 +3,10 @@
 // Unfinished operations wait in a list and not on the call stack, so there's no limit on nesting.
 import scan
 import ./arithmetic { Operator }
-import ./formula { Expression, Formula, Node, NodeId, expression_of, has_value_of_expression }
+import ./formula {
+  Expression, Formula, Node, NodeId, adding_keeps_expressions, expression_of,
+  has_value_of_expression, keeps_expressions,
+}
 import ./grammar { Reading, Scope, after }
 
 part proofs/parser

@@ -97,15 +97,6 @@ proof fn operator_waits(
 
 // ## A new node changes nothing that was read before it
 
-spec fn keeps_expressions(nodes: [Node], longer: [Node]) -> Bool {
-  nodes.size <= longer.size
-    and every id in 0..nodes.size { expression_of(longer, id) == expression_of(nodes, id) }
-}
-
-proof fn adding_keeps_expressions(nodes: [Node], node: Node) {
-  claim keeps_expressions(nodes, nodes + [node])
-}
-
 proof fn adding_keeps_the_rest(
   scope: Scope,
   nodes: [Node],
