@@ -4,15 +4,24 @@
 import ./arithmetic { Operator }
 import ./compiler { worked_out }
 import ./formula { Expression, Node, NodeId, adding_keeps_expressions, expression_of }
-import ./instruction { Instruction, leaves_one_value }
+import ./grammar { Reading, Scope, after }
+import ./instruction { Instruction, leaves_one_value, outcome }
 
-part proofs/decompiler
+part proofs/decompiler, proofs/reading_back
 
 // Returns none if the program lacks an operand, or doesn't leave exactly one value.
 pub fn decompile(program: [Instruction]) -> Text? {
   claim terminates
   claim never panics
   claim (result is not none) == leaves_one_value(program, 0)
+
+  // Read as a formula, the text has the program's own operations, with operands in order.
+  claim if result is some(text) { grammar.meaning_of(text) == worked_out(program, []) }
+
+  // It gives the program's answer, and has no value if the program faults.
+  claim if result is some(text) {
+    grammar.meaning_of(text) is some(expression) and expression.value() == outcome(program, [])
+  }
 
   values = try trace_values(program)
   var text = ""
@@ -26,6 +35,8 @@ pub fn decompile(program: [Instruction]) -> Text? {
   }
 
   values.write(values.answer, edit text)
+  proof formula_reads_back(values)
+  proof has_value_of_run(program, [])
   text
 }
 

@@ -4,7 +4,8 @@ import ./compiler
 import ./decompiler
 import ./encoding { bytes_of }
 import ./formula { Formula }
-import ./instruction { Instruction, outcome, queue_after, text_of }
+import ./grammar
+import ./instruction { Instruction, leaves_one_value, outcome, queue_after, text_of }
 import ./issue { peak_length }
 import ./machine {
   Cycle, Faulted, Finish, Machine, NoSingleAnswer, QueueTooSmall, is_first_fault, steps_of,
@@ -71,6 +72,8 @@ pub fn emulate(formula: Formula, capacity: Int) fails QueueTooSmall | Faulted | 
 // Runs a student's program exactly as it's written.
 pub fn emulate_program(instructions: [Instruction], capacity: Int)
     fails QueueTooSmall | Faulted | NoSingleAnswer {
+  claim never panics
+
   // It ends as it would if its instructions ran one at a time.
   claim before print_summary(finish, _, _) { outcome(instructions, []) == finish.answer }
   claim if fails Faulted(_) | NoSingleAnswer(_) { outcome(instructions, []) is none }
@@ -82,6 +85,14 @@ pub fn emulate_program(instructions: [Instruction], capacity: Int)
   spec needed = peak_length(instructions, 0)
   spec fits = needed <= capacity
   claim if fails QueueTooSmall(refusal) { refusal.needed == needed and not fits } else { fits }
+
+  // Its formula is shown exactly if it has one, and has its own operations and its answer.
+  claim print_formula.calls.size == if fits and leaves_one_value(instructions, 0) { 1 } else { 0 }
+  claim before print_formula(text) {
+    grammar.meaning_of(text) is some(expression)
+      and compiler.worked_out(instructions, []) == expression
+      and expression.value() == outcome(instructions, [])
+  }
 
   // The cycles that are printed are its own, with none left out.
   spec steps = steps_of(instructions, [], 1)

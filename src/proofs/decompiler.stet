@@ -49,6 +49,34 @@ proof fn traces_step(
   prove expressions_of(longer, queue) == expressions_of(nodes, queue)
 }
 
+// A value that faults always reaches the answer, since no instruction discards one.
+proof fn has_value_of_run(program: [Instruction], queue: [Expression]) {
+  decreases program.size
+  claim if worked_out(program, queue) is some(answer) {
+    answer.value()
+      == if every queued in queue { queued.value() is not none } {
+        outcome(program, queue.map(queued => queued.value() else 0))
+      } else {
+        none
+      }
+  }
+
+  if program.first() is some(first) and first.needs() <= queue.size {
+    appended: Expression = match first {
+      :load(number) => :number(number)
+      :copy(place) => queue[place]
+      :rotate => queue[0]
+      :negate => :negate(queue[0])
+      :binary(operator) => :binary(operator, queue[0], queue[1])
+    }
+
+    has_value_of_run(program[1..], queue[first.takes()..] + [appended])
+    if every queued in queue { queued.value() is not none } {
+      prove first.appends(queue.map(queued => queued.value() else 0)) == appended.value()
+    }
+  }
+}
+
 // ## The text that's written
 
 // The definitions of the values from `first` on, and then the answer.
