@@ -1,6 +1,6 @@
 // Reads a program that a student wrote, such as `load 7, load 3, sub`.
 import ./arithmetic { Operator }
-import ./instruction { Instruction, Place }
+import ./instruction { Instruction, Place, text_of }
 
 pub table Mistake | message: Str {
   unknown_name    | "expected load, copy, rotate, neg, add, sub, mul, div or rem"
@@ -14,8 +14,27 @@ pub data BadInstruction { number: Int, mistake: Mistake }
 pub data NoInstructions {}
 
 pub fn assemble(text: [u8]) -> List<Instruction> fails BadInstruction | NoInstructions {
+  claim terminates
+  claim never panics
+
+  // Each item gives the instruction that it spells, in order.
+  spec items = items_of(text)
+  claim if succeeds { are_spelled(items, result) }
+
+  // A text is only refused if it has no items, or for the first one that isn't an instruction.
+  claim (fails NoInstructions(_)) == items.is_empty()
+  claim if fails BadInstruction(bad) {
+    1 <= bad.number <= items.size
+      and not is_instruction(items[bad.number - 1])
+      and every at in 0..bad.number - 1 { is_instruction(items[at]) }
+  }
+
   var program = List<Instruction>()
-  for item in text.split_where(byte => byte is ',' | '\n' | '\r') {
+  parts = text.split_where(byte => byte is ',' | '\n' | '\r')
+  for at, item in parts {
+    invariant program.size <= items.size and are_spelled(items[..program.size], program)
+    invariant items[program.size..] == items_in(parts[at..])
+
     words = item.split_where(byte => byte is ' ' | '\t').filter(word => not word.is_empty())
     if words.is_empty() { continue }
     instruction = read_instruction(words[0], words[1..]) catch mistake {
@@ -29,7 +48,37 @@ pub fn assemble(text: [u8]) -> List<Instruction> fails BadInstruction | NoInstru
   program
 }
 
+// The words of each item that has any.
+pub spec fn items_of(text: [u8]) -> [[[u8]]] {
+  items_in(text.split_where(byte => byte is ',' | '\n' | '\r'))
+}
+
+pub spec fn items_in(parts: [[u8]]) -> [[[u8]]] {
+  first = parts.first() else return []
+  words = first.split_where(byte => byte is ' ' | '\t').filter(word => word.size > 0)
+  if words.is_empty() { items_in(parts[1..]) } else { [words] + items_in(parts[1..]) }
+}
+
+pub spec fn spells(words: [[u8]], instruction: Instruction) -> Bool {
+  match instruction {
+    :load(number) => words.size == 2 and words[0] == "load" and parsed_int(words[1]) == number
+    :copy(place) => words.size == 2 and words[0] == "copy" and parsed_int(words[1]) == place
+    :rotate | :negate | :binary(_) => words.size == 1 and words[0] == text_of(instruction)
+  }
+}
+
+pub spec fn is_instruction(words: [[u8]]) -> Bool {
+  any instruction: Instruction { spells(words, instruction) }
+}
+
+pub spec fn are_spelled(items: [[[u8]]], program: [Instruction]) -> Bool {
+  items.size == program.size and every at in 0..items.size { spells(items[at], program[at]) }
+}
+
 fn read_instruction(name: [u8], arguments: [[u8]]) -> Instruction fails Mistake {
+  spec words = [name] + arguments
+  claim if succeeds { spells(words, result) } else { not is_instruction(words) }
+
   if name == "load" { return :load(only_number(arguments) else fail :bad_number) }
   if name == "copy" {
     number = only_number(arguments) else fail :bad_place

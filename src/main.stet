@@ -158,6 +158,17 @@ fn run_formula(text: Str, capacity: Capacity) fails NoAnswer {
 }
 
 fn run_program(text: Str, capacity: Capacity) fails NoAnswer {
+  claim never panics
+
+  // What's run is what the text spells, on a queue of the capacity that was asked for.
+  claim before emulator.emulate_program(instructions, room) {
+    assembler.are_spelled(assembler.items_of(text), instructions) and room == capacity
+  }
+
+  claim emulator.emulate_program.calls.size == if assembler.assemble(text) fails _ { 0 } else { 1 }
+  claim succeeds == (emulator.emulate_program returned _)
+  claim never uses Console except [emulator.emulate_program]
+
   emulator.emulate_program(assembler.assemble(text), capacity) catch failure {
     message: Text = match failure {
       BadInstruction(e) => "instruction {e.number}: {e.mistake.message}"
