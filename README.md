@@ -2,7 +2,7 @@
 
 An emulator for a processor that takes operands from the front of a queue and appends results at the
 back. It arranges an integer formula in levels, encodes the program, runs it, and shows the queue
-after each cycle, front first.
+after each cycle, front first. It also runs a program of your own, and says what that computes.
 
 Build it with `stet build`, and give it a formula:
 
@@ -70,6 +70,81 @@ A cycle issues instructions in order, and stops before the first whose operands 
 when the cycle began. So it may reach into the next level. Its instructions all take their operands
 before any of them appends its result.
 
+## Your own programs
+With `-p` or `--program`, the argument is a program in place of a formula. With no argument, each line
+of standard input is one, under the same rules as formulas.
+
+Here is `(7 - 3) * (2 + 1)` in the order that a stack machine would want. The 4 that `sub` leaves is
+still at the front when `add` comes, so the program computes something else:
+
+```
+$ tmp/main -p 'load 7, load 3, sub, load 2, load 1, add, mul'
+address  instruction   bytes
+0000     load 7        01 07
+0002     load 3        01 03
+0004     sub           11
+0005     load 2        01 02
+0007     load 1        01 01
+0009     add           10
+000a     mul           12
+
+computes: 1 * ((7 - 3) + 2)
+
+cycle 1  load 7, load 3
+  queue  [7, 3]
+cycle 2  sub, load 2, load 1
+  queue  [4, 2, 1]
+cycle 3  add
+  queue  [1, 6]
+cycle 4  mul
+  queue  [6]
+
+answer: 6
+code size: 11 bytes, 7 instructions
+cycles: 4
+greatest queue length: 3 of 16
+```
+
+The right program loads all four numbers first, and then works a level at a time:
+
+```
+$ tmp/main -p 'load 7, load 3, load 2, load 1, sub, add, mul'
+address  instruction   bytes
+0000     load 7        01 07
+0002     load 3        01 03
+0004     load 2        01 02
+0006     load 1        01 01
+0008     sub           11
+0009     add           10
+000a     mul           12
+
+computes: (7 - 3) * (2 + 1)
+
+cycle 1  load 7, load 3, load 2, load 1
+  queue  [7, 3, 2, 1]
+cycle 2  sub, add
+  queue  [4, 3]
+cycle 3  mul
+  queue  [12]
+
+answer: 12
+code size: 11 bytes, 7 instructions
+cycles: 3
+greatest queue length: 4 of 16
+```
+
+Spell instructions as the listing does, with commas or line breaks between them. Extra spaces, tabs and
+empty items are ignored. `load` takes a signed 64-bit decimal, and `copy` one that's at least 0.
+Anything else is refused before the run, and so is a program that wouldn't fit in the queue.
+
+A program runs exactly as it's written. Besides faulting in its arithmetic, it can stop because a
+cycle's first instruction lacks an operand, or end with several values. Each of these exits with 1.
+
+It gets a `computes:` line if it never lacks an operand and leaves one value, even if its arithmetic
+will fault. A value that it copies gets a name, so `load 5, copy 0, mul` computes `t1 = 5; t1 * t1`.
+Rotations don't show, and nothing is simplified. You can enter that formula to see the compiler's
+program for it, which may need a different capacity.
+
 ## What's proved
 These hold for any text that's run as a formula, and any capacity.
 - **Reading.** A text is read exactly if it fits the grammar in src/grammar.stet, with that grammar's
@@ -95,16 +170,30 @@ These hold for any text that's run as a formula, and any capacity.
   given, and never one of 4,095 bytes or more from a terminal. If the system reports that output was
   lost, the exit code is 101.
 
+These hold for any text that's run as a program, and any capacity.
+- **Reading.** The instructions that run are those that the text spells, in order. A text is only
+  unreadable if it has no instructions, or for the first item that isn't one.
+- **The run.** The rules above on cycles, capacity, output and finishing hold, and so do those on input
+  and output. The answer, the first fault or the number of values left is the one that you'd get by
+  running the instructions one at a time.
+- **What it computes.** A formula is shown, between the listing and the cycles, exactly if the program
+  fits, never lacks an operand and leaves one value. Read by the grammar, it has the program's own
+  operations, with operands in order. Its value is the program's answer, and it has none if the program
+  faults. Writing it always ends, and never panics.
+
 The proofs stop at these points:
-- Options, prompts and the other exit codes are only tested. So is that a session skips no formula.
+- Options, prompts and the other exit codes are only tested. So is that a session skips no line but
+  a blank one.
 - They end at the reason for a refusal or a fault. The message that words it, with the capacity or the
   position that it gives, is only tested. So are the hex digits that the standard library writes.
 - They count the operations in the parsed formula, where a repeated one is proved to appear once. That
   each use of a name refers to the same load or operation, and not to an equal one, is only tested.
 - They don't limit the number of levels, copies or rotations. Those are only tested, on examples.
+- A shown formula's spaces and parentheses, which values get names, and the order of those names are
+  only tested. So is the time that a long program takes.
 - They don't cover running out of memory.
 
 The tests compare the parser with a separate reader, on every short text from a small alphabet and on
-long generated ones. They compare the command's whole output with a separate evaluator and machine, and
-run formulas of over 100,000 operations through the built program. They also try it on a real terminal
-and a full disk.
+long generated ones. They compare the command's whole output with a separate evaluator and machine, for
+generated formulas and programs, and run both with over 100,000 operations through the built program.
+They also try it on a real terminal and a full disk.
