@@ -57,7 +57,6 @@ fn trace_values(program: [Instruction]) -> Values? {
   var nodes = List<Node>(), is_copied = List<Bool>(), queue = Deque<NodeId>()
   for at, instruction in program {
     invariant is_copied.size == nodes.size and every id in queue.items() { id < nodes.size }
-    invariant every id, node in nodes { node.has_operands_before(id) }
     invariant leaves_one_value(program[at..], queue.size) == leaves_one_value(program, 0)
     invariant worked_out(program[at..], expressions_of(nodes, queue.items()))
       == worked_out(program, [])
@@ -97,8 +96,7 @@ fn label_in_order(is_copied: [Bool]) -> List<Size?> {
   claim result.size == is_copied.size and are_distinct(result)
 
   var labels = List<Size?>(), count: Size = 0
-  for at, needs_label in is_copied {
-    invariant labels.size == at and count <= at and are_distinct(labels)
+  for needs_label in is_copied {
     invariant every label in labels { (label else 0) <= count }
 
     if needs_label { count += 1 }

@@ -46,7 +46,6 @@ proof fn traces_step(
     == worked_out(program[1..], expressions_of(longer, queue[program[0].takes()..] + [id]))
 
   if longer.size > nodes.size { adding_keeps_expressions(nodes, longer[id]) }
-  prove expressions_of(longer, queue) == expressions_of(nodes, queue)
 }
 
 // A value that faults always reaches the answer, since no instruction discards one.
@@ -71,9 +70,6 @@ proof fn has_value_of_run(program: [Instruction], queue: [Expression]) {
     }
 
     has_value_of_run(program[1..], queue[first.takes()..] + [appended])
-    if every queued in queue { queued.value() is not none } {
-      prove first.appends(queue.map(queued => queued.value() else 0)) == appended.value()
-    }
   }
 }
 

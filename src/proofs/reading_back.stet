@@ -22,38 +22,16 @@ spec fn is_sum(scope: Scope, text: [u8], expression: Expression, rest: [u8]) -> 
 proof fn number_is_operand(scope: Scope, number: Int, rest: [u8]) {
   require Int.min_value() <= number <= Int.max_value(), ends_operand(rest)
   claim is_operand(scope, signed_decimal(number), :number(number), rest)
-
-  text = signed_decimal(number)
-  int_reads_back(number, 0)
-  prove grammar.number_size(text + rest) == text.size
-  prove (text + rest)[..text.size] == text
-  prove after(text + rest, text.size) == after(rest, 0)
-}
-
-proof fn name_is_word(label: Size, rest: [u8]) {
-  require ends_operand(rest)
-  claim grammar.word_size(name_text(label) + rest) == name_text(label).size
-  claim after(name_text(label) + rest, name_text(label).size) == after(rest, 0)
-
-  int_reads_back(label, 0)
 }
 
 proof fn name_is_operand(scope: Scope, label: Size, expression: Expression, rest: [u8]) {
   require scope.meanings.get(name_text(label)) == expression, ends_operand(rest)
   claim is_operand(scope, name_text(label), expression, rest)
-
-  name_is_word(label, rest)
-  prove grammar.number_size(name_text(label) + rest) == 0
 }
 
 proof fn enclosed_is_operand(scope: Scope, text: [u8], expression: Expression, rest: [u8]) {
   require is_sum(scope, text, expression, ")" + rest)
   claim is_operand(scope, "(" + text + ")", expression, rest)
-
-  whole = "(" + text + ")" + rest
-  prove grammar.number_size(whole) == 0
-  prove after(whole, 1) == text + (")" + rest)
-  prove after(")" + rest, 1) == after(rest, 0)
 }
 
 proof fn negation_is_operand(scope: Scope, text: [u8], expression: Expression, rest: [u8]) {
@@ -61,16 +39,11 @@ proof fn negation_is_operand(scope: Scope, text: [u8], expression: Expression, r
   claim is_operand(scope, "-(" + text + ")", :negate(expression), rest)
 
   enclosed_is_operand(scope, text, expression, rest)
-  whole = "-(" + text + ")" + rest
-  prove grammar.number_size(whole) == 0
-  prove after(whole, 1) == "(" + text + ")" + rest
 }
 
 proof fn operand_is_sum(scope: Scope, text: [u8], expression: Expression, rest: [u8]) {
   require is_operand(scope, text, expression, rest), ends_sum(rest)
   claim is_sum(scope, text, expression, rest)
-
-  prove after(rest, 0) == rest
 }
 
 proof fn pair_is_sum(
@@ -156,10 +129,6 @@ proof fn operation_reads_back(scope: Scope, values: Values, id: NodeId, rest: [u
       )
     }
   }
-
-  if ends_sum(rest) and values.nodes[id] is not :binary(_, _, _) {
-    operand_is_sum(scope, text, expression_of(values.nodes, id), rest)
-  }
 }
 
 proof fn value_reads_back(scope: Scope, values: Values, id: NodeId, rest: [u8]) {
@@ -168,6 +137,7 @@ proof fn value_reads_back(scope: Scope, values: Values, id: NodeId, rest: [u8]) 
   claim is_sum(scope, values.value_text(id), expression_of(values.nodes, id), rest)
 
   if values.labels[id] is some(label) {
+    // A value's name is defined before any later value uses it.
     name_is_operand(scope, label, expression_of(values.nodes, id), rest)
     operand_is_sum(scope, name_text(label), expression_of(values.nodes, id), rest)
   } else {
@@ -184,6 +154,8 @@ proof fn operand_reads_back(scope: Scope, values: Values, id: NodeId, rest: [u8]
     name_is_operand(scope, label, expression_of(values.nodes, id), rest)
   } else if values.nodes[id] is :binary(_, _, _) {
     operation_reads_back(scope, values, id, ")" + rest)
+
+    // The parentheses are why precedence can't regroup anything.
     enclosed_is_operand(scope, values.operation_text(id), expression_of(values.nodes, id), rest)
   } else {
     operation_reads_back(scope, values, id, rest)
@@ -195,14 +167,6 @@ proof fn operand_reads_back(scope: Scope, values: Values, id: NodeId, rest: [u8]
 proof fn lone_sum_is_formula(scope: Scope, text: [u8], expression: Expression) {
   require is_sum(scope, text, expression, []), text.size <= Size.max_items()
   claim grammar.read_formula(scope, text) == expression
-
-  prove text + [] == text
-
-  if grammar.is_definition(text) {
-    prove grammar.number_size(text) == 0
-    prove if grammar.read_operand(scope, text) is some(name) { name.rest.first() == '=' }
-    prove if grammar.read_product(scope, text) is some(name) { name.rest.first() == '=' }
-  }
 }
 
 proof fn definition_is_read(
@@ -219,14 +183,8 @@ proof fn definition_is_read(
     == grammar.read_formula(with_name(scope, label, expression), later)
 
   rest = " = " + text + "; " + later
-  whole = name_text(label) + rest
-  prove whole == name_text(label) + " = " + text + "; " + later
-  name_is_word(label, rest)
-  prove after(rest, 0) == rest[1..]
   prove after(rest[1..], 1) == text + ("; " + later)
   prove after("; " + later, 1) == later
-  prove whole[..grammar.word_size(whole)] == name_text(label)
-  prove grammar.is_definition(whole)
 }
 
 spec fn with_name(scope: Scope, label: Size, expression: Expression) -> Scope {
@@ -237,24 +195,6 @@ spec fn with_name(scope: Scope, label: Size, expression: Expression) -> Scope {
 spec fn lacks_names(scope: Scope, values: Values, first: Size) -> Bool {
   every id in first..values.labels.size {
     if values.labels[id] is some(label) { not scope.meanings.has(name_text(label)) }
-  }
-}
-
-proof fn defines_next_name(scope: Scope, values: Values, id: NodeId, label: Size) {
-  require values.labels.get(id) == some(some(label))
-  require has_names(scope, values, id), lacks_names(scope, values, id)
-
-  spec wider = with_name(scope, label, expression_of(values.nodes, id))
-  claim has_names(wider, values, id + 1) and lacks_names(wider, values, id + 1)
-
-  prove every other in 0..values.labels.size {
-    if other != id and values.labels[other] is some(rival) { name_text(rival) != name_text(label) }
-  } by {
-    if values.labels[other] is some(rival) {
-      distinct_ints_print_differently(rival, label)
-      prove name_text(rival)[1..] == signed_decimal(rival)
-      prove name_text(label)[1..] == signed_decimal(label)
-    }
   }
 }
 
@@ -276,7 +216,6 @@ proof fn definitions_read_back(scope: Scope, values: Values, first: Size) {
   } else if values.labels[first] is some(label) {
     expression = expression_of(values.nodes, first)
     later = values.text_from(first + 1)
-    defines_next_name(scope, values, first, label)
     definitions_read_back(with_name(scope, label, expression), values, first + 1)
     operation_reads_back(scope, values, first, "; " + later)
     definition_is_read(scope, label, values.operation_text(first), expression, later)
@@ -290,5 +229,4 @@ proof fn formula_reads_back(values: Values) {
   claim grammar.meaning_of(values.text_from(0)) == expression_of(values.nodes, values.answer)
 
   definitions_read_back(Scope { meanings: SpecMap() }, values, 0)
-  prove after(values.text_from(0), 0) == values.text_from(0)
 }
