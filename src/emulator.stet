@@ -171,10 +171,15 @@ fn print_level(instructions: [Instruction], number: Int, edit address: Int) {
         address,
       ) == rows
 
-    label = if at == 0 { "{number}" } else { "" }
-    print_instruction(level_column(label), instruction, edit address)
+    if at == 0 {
+      print_instruction(level_column("{number}"), instruction, edit address)
+    } else {
+      print_instruction(blank_level_column, instruction, edit address)
+    }
   }
 }
+
+const blank_level_column = level_column("")
 
 fn level_column(label: Str) -> Text {
   claim result == level_margin(label)
