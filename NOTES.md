@@ -1,21 +1,28 @@
 # Notes
 
 ## Open questions
-None.
+- Should a width be able to change whether a formula fits? The ticket says that a width only changes how
+  the run is divided into cycles. But the queue is measured after each cycle, so its greatest length can
+  rise or fall: `x = 7 - 3; x * (x + 1)` needs 2 with no width and 3 at width 1, and `(1 + 2) * (3 + 4)`
+  needs 4 with no width and 3 at width 3. Rule 4 has to hold, so the need is worked out at the chosen
+  width, and the first of those is refused with `-c 2 -w 1`, though it runs with `-c 2`.
 
 ## Rules that must always hold
 1. The answer is the one that I'd get by working the formula out directly. `7 - 3` is never `3 - 7`.
 2. If my formula divides by zero or outgrows 64 bits, I'm told so, and never given a wrong number.
-3. Neighboring instructions issue together when their operands are already queued, and never if one
-   needs another's result.
+3. Neighboring instructions issue together when their operands are already queued, up to any width that
+   I chose, and never if one needs another's result.
 4. The queue never overflows. A formula or a program that wouldn't fit is refused before it runs, and
-   the capacity that I'm told it needs is enough, with none to spare.
+   the capacity that I'm told it needs is enough, with none to spare, at the width that I chose.
 5. What I'm shown is what ran: the bytes, the code size, the queue after each cycle and its greatest
    length.
 6. Rules 3 to 5 hold for a program that I write myself, as they do for the compiler's.
 7. The formula that I'm shown for my program has its own operations, with operands in order. Entered as
    a formula with enough capacity, it gives my program's answer, or faults if my program does.
 8. No text that I enter crashes the command.
+9. No cycle issues more instructions than my width. One issues fewer only if the program has ended or the
+   next instruction lacks an operand.
+10. Choosing a width never gives me a different answer.
 
 ## Other rules
 - A refusal gives the exact capacity, whatever memory it takes to work that out.
@@ -29,7 +36,9 @@ None.
   generated program's, and another program for the same formula might need less.
 - `-5` is one load. `-(5)`, `- 5` and `-x` use `neg`.
 - A remainder has the sign of its left operand.
-- Any number of instructions may issue in a cycle, and each takes one cycle.
+- Without `--width`, any number of instructions may issue in a cycle. Each takes one cycle.
+- A width is written as a capacity is: it fits in 64 bits, `-w2` needs its space, and if it's given
+  twice the last one counts.
 - A refusal comes with no listing. A fault comes after the listing and the cycles that were completed.
   If several operations would fault, the first in the program is reported, which may not be the leftmost.
 - On standard input, blank lines are skipped, and a line with no answer doesn't stop the later ones.
