@@ -25,15 +25,15 @@ pub fn emulate(formula: Formula, capacity: Int) fails QueueTooSmall | Faulted | 
   // A formula is refused exactly if its program would overflow, with the capacity that it needs.
   claim every compiler.compile(_) returned compiled {
     if fails QueueTooSmall(refusal) {
-      refusal.needed == peak_length(compiled.instructions, 0) and refusal.needed > capacity
+      refusal.needed == peak_length(compiled.instructions, 0, none) and refusal.needed > capacity
     } else {
-      peak_length(compiled.instructions, 0) <= capacity
+      peak_length(compiled.instructions, 0, none) <= capacity
     }
   }
 
   // The cycles that are printed are those of the compiled program, with none left out.
   spec instructions = compiler.compile(formula).instructions
-  spec steps = steps_of(instructions, [], 1)
+  spec steps = steps_of(instructions, [], 1, none)
   claim before print_cycle(cycle) { steps.get(print_cycle.calls.size) == cycle.step() }
   claim print_cycle.calls.size == if fails QueueTooSmall(_) { 0 } else { steps.size }
   claim if fails Faulted(faulted) {
@@ -53,7 +53,7 @@ pub fn emulate(formula: Formula, capacity: Int) fails QueueTooSmall | Faulted | 
     print_listing called
       and print_cycle.calls.size == steps.size
       and finish.cycle_count == steps.size
-      and finish.greatest_length == peak_length(instructions, 0)
+      and finish.greatest_length == peak_length(instructions, 0, none)
       and code_size == instructions.flat_map(bytes_of).size
       and loaded.program == instructions
       and loaded.capacity == capacity
@@ -63,7 +63,7 @@ pub fn emulate(formula: Formula, capacity: Int) fails QueueTooSmall | Faulted | 
 
   program = compiler.compile(formula)
   code = encoding.encode(program.instructions)
-  machine = Machine.load(code, capacity)
+  machine = Machine.load(code, capacity, none)
   print_listing(machine.program, program.level_sizes)
   finish = machine.run(cycle => print_cycle(cycle))
   print_summary(finish, code.size, machine)
@@ -82,7 +82,7 @@ pub fn emulate_program(instructions: [Instruction], capacity: Int)
   }
 
   // It's refused exactly if it would overflow, with the capacity that it needs.
-  spec needed = peak_length(instructions, 0)
+  spec needed = peak_length(instructions, 0, none)
   spec fits = needed <= capacity
   claim if fails QueueTooSmall(refusal) { refusal.needed == needed and not fits } else { fits }
 
@@ -95,7 +95,7 @@ pub fn emulate_program(instructions: [Instruction], capacity: Int)
   }
 
   // The cycles that are printed are its own, with none left out.
-  spec steps = steps_of(instructions, [], 1)
+  spec steps = steps_of(instructions, [], 1, none)
   claim before print_cycle(cycle) {
     print_plain_listing called
       and steps.get(print_cycle.calls.size) == cycle.step()
@@ -125,7 +125,7 @@ pub fn emulate_program(instructions: [Instruction], capacity: Int)
   claim never uses Console except [print_plain_listing, print_formula, print_cycle, print_summary]
 
   code = encoding.encode(instructions)
-  machine = Machine.load(code, capacity)
+  machine = Machine.load(code, capacity, none)
   print_plain_listing(machine.program)
   if decompiler.decompile(machine.program) is some(formula) { print_formula(formula) }
   finish = machine.run(cycle => print_cycle(cycle))

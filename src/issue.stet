@@ -1,6 +1,9 @@
-// Decides which instructions share a cycle. That depends on how many values are queued and not on
-// what they are, so the capacity that a program needs is known before it runs.
+// Decides which instructions share a cycle. That depends on the width and on how many values are
+// queued, and not on what they are, so the capacity that a program needs is known before it runs.
 import ./instruction { Instruction, leaves_one_value }
+
+// The most instructions that a cycle may issue. Where it's none, there's no limit.
+pub type Width = Int where it >= 1, "has to be at least 1"
 
 // The instructions of one cycle: how many there are, and how many values they take between them.
 pub data Group { size: Size, takes: Size }
@@ -10,21 +13,28 @@ pub spec fn taken_by(instructions: [Instruction]) -> Int {
 }
 
 // Returns the group at the start of `program`, for a cycle that begins with `queued` values.
-pub fn next_group(program: [Instruction], queued: Size) -> Group {
-  claim result.size == group_size(program, queued)
+pub fn next_group(program: [Instruction], queued: Size, width: Width?) -> Group {
+  claim result.size == group_size(program, queued, width)
+  claim if width is some(most) { result.size <= most }
   claim result.takes == taken_by(program[..result.size]) and result.takes <= queued
 
   // Every operand was queued before the cycle began, so none is another member's result.
   claim every at in 0..result.size { taken_by(program[..at]) + program[at].needs() <= queued }
 
   // The next instruction only waits if it has to.
-  claim result.size == program.size or result.takes + program[result.size].needs() > queued
+  claim result.size == program.size
+    or width == result.size
+    or result.takes + program[result.size].needs() > queued
 
   var takes = 0
   for at, instruction in program {
-    invariant group_size(program, queued) == at + group_size(program[at..], queued - takes)
+    invariant ready_count(program, queued) == at + ready_count(program[at..], queued - takes)
+    invariant if width is some(most) { at <= most }
 
-    if not instruction.has_operands(queued - takes) { return Group { size: at, takes } }
+    if width == at or not instruction.has_operands(queued - takes) {
+      return Group { size: at, takes }
+    }
+
     takes += instruction.takes()
   }
 
@@ -32,16 +42,18 @@ pub fn next_group(program: [Instruction], queued: Size) -> Group {
 }
 
 // A group takes all its operands before it appends any result, so the queue is never longer during
-// a cycle than it is before or after it.
-pub fn capacity_needed(program: [Instruction]) -> Size {
-  claim result == peak_length(program, 0)
+// a cycle than it is before or after it. A width moves the ends of the cycles, so it can raise the
+// need or lower it.
+pub fn capacity_needed(program: [Instruction], width: Width?) -> Size {
+  claim result == peak_length(program, 0, width)
 
   var next = 0, queued: Size = 0, greatest: Size = 0
   loop {
     invariant 0 <= next <= program.size and queued <= greatest
-    invariant peak_length(program, 0) == max(greatest, peak_length(program[next..], queued))
+    invariant peak_length(program, 0, width)
+      == max(greatest, peak_length(program[next..], queued, width))
 
-    group = next_group(program[next..], queued)
+    group = next_group(program[next..], queued, width)
     if group.size == 0 { return greatest }
     next += group.size
     queued += group.size - group.takes
@@ -49,20 +61,28 @@ pub fn capacity_needed(program: [Instruction]) -> Size {
   }
 }
 
-pub spec fn group_size(program: [Instruction], queued: Int) -> Int {
+pub spec fn group_size(program: [Instruction], queued: Int, width: Width?) -> Int {
+  claim 0 <= result <= program.size
+
+  ready = ready_count(program, queued)
+  if width is some(most) { min(ready, most) } else { ready }
+}
+
+// How many instructions at the start of the program have all their operands among `queued` values.
+spec fn ready_count(program: [Instruction], queued: Int) -> Int {
   claim 0 <= result <= program.size
 
   first = program.first() else return 0
-  if first.needs() > queued { 0 } else { 1 + group_size(program[1..], queued - first.takes()) }
+  if first.needs() > queued { 0 } else { 1 + ready_count(program[1..], queued - first.takes()) }
 }
 
 // The greatest length of a queue that has `queued` values now, until the program ends.
-pub spec fn peak_length(program: [Instruction], queued: Int) -> Int {
+pub spec fn peak_length(program: [Instruction], queued: Int, width: Width?) -> Int {
   claim result >= queued
 
-  size = group_size(program, queued)
+  size = group_size(program, queued, width)
   if size == 0 { return queued }
-  max(queued, peak_length(program[size..], queued - taken_by(program[..size]) + size))
+  max(queued, peak_length(program[size..], queued - taken_by(program[..size]) + size, width))
 }
 
 pub proof fn leaves_one_after(program: [Instruction], split: Int, queued: Int) {

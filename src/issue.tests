@@ -1,29 +1,55 @@
 const add = Instruction.binary(:add)
 
 test "independent neighbors issue together" {
-  expect next_group([add, :negate, :load(1), :rotate], 4) == Group { size: 4, takes: 4 }
+  expect next_group([add, :negate, :load(1), :rotate], 4, none) == Group { size: 4, takes: 4 }
 }
 
 test "an instruction waits for a neighbor's result, and nothing overtakes it" {
-  expect next_group([add, add, :load(1)], 3) == Group { size: 1, takes: 2 }
-  expect next_group([:load(1), each(Instruction.rotate, :negate, :copy(0))], 0).size == 1
+  expect next_group([add, add, :load(1)], 3, none) == Group { size: 1, takes: 2 }
+  expect next_group([:load(1), each(Instruction.rotate, :negate, :copy(0))], 0, none).size == 1
 }
 
 test "a copy counts from the front that its neighbors leave" {
-  expect next_group([:rotate, :copy(1)], 3).size == 2
-  expect next_group([:rotate, :copy(2)], 3).size == 1
+  expect next_group([:rotate, :copy(1)], 3, none).size == 2
+  expect next_group([:rotate, :copy(2)], 3, none).size == 1
 }
 
 test "the farthest copy waits like any other" {
-  expect next_group([:load(1), :copy(Int.max_value())], 3).size == 1
+  expect next_group([:load(1), :copy(Int.max_value())], 3, none).size == 1
 }
 
 test "a cycle's results can use the room that its operands leave" {
   // The second cycle is `neg, load 4, add`. One at a time, those would need room for four values.
-  expect capacity_needed([:load(1), :load(2), :load(3), :negate, :load(4), add, add, add]) == 3
+  expect capacity_needed([:load(1), :load(2), :load(3), :negate, :load(4), add, add, add], none)
+    == 3
 }
 
 test "a copy takes room" {
-  expect capacity_needed([:load(1)]) == 1
-  expect capacity_needed([:load(1), :copy(0), :copy(0), add, add]) == 3
+  expect capacity_needed([:load(1)], none) == 1
+  expect capacity_needed([:load(1), :copy(0), :copy(0), add, add], none) == 3
+}
+
+test "a group stops at the width" {
+  program: List<Instruction> = [add, :negate, :load(1), :rotate]
+  expect next_group(program, 4, 1) == Group { size: 1, takes: 2 }
+  expect next_group(program, 4, 3) == Group { size: 3, takes: 3 }
+  expect next_group(program, 4, each(4, 5, Int.max_value())) == Group { size: 4, takes: 4 }
+}
+
+test "an instruction waits for its operands even if the width has room for it" {
+  expect next_group([add, add, :load(1)], 3, 2) == Group { size: 1, takes: 2 }
+}
+
+test "a width can raise the capacity that's needed" {
+  // At width 2, a cycle ends after `load 5`, before the add has made room.
+  program: List<Instruction> = [:load(1), :load(2), :load(3), :load(4), :negate, :load(5), add]
+  expect capacity_needed(program, none) == 4
+  expect capacity_needed(program, each(1, 2)) == 5
+}
+
+test "a width can lower the capacity that's needed" {
+  // At width 2, `load 3` is held back, and the add makes room for it.
+  program: List<Instruction> = [:load(1), :load(2), :load(3), add, add]
+  expect capacity_needed(program, none) == 3
+  expect capacity_needed(program, 2) == 2
 }

@@ -2,7 +2,7 @@
 import ./arithmetic { Fault, Operator }
 import ./encoding
 import ./instruction { Instruction, leaves_one_value, outcome, queue_after, run_in_two_parts }
-import ./issue { group_size, peak_length, taken_by }
+import ./issue { Width, group_size, peak_length, taken_by }
 
 // A completed cycle, with the queue that it left, front first.
 pub data Cycle { number: Int, issued: [Instruction], queue: [Int] }
@@ -17,13 +17,14 @@ pub data NoSingleAnswer { values_left: Size }
 pub spec data Step { number: Int, issued: [Instruction], queue: [Int] }
 
 // The cycles that a program completes from this queue, if the first has this number. Each issues
-// all that it can, and leaves the queue that its instructions would if they ran one at a time.
-pub spec fn steps_of(program: [Instruction], queue: [Int], number: Int) -> [Step] {
-  size = group_size(program, queue.size)
+// all that it can at this width, and leaves the queue that its instructions would if they ran one
+// at a time.
+pub spec fn steps_of(program: [Instruction], queue: [Int], number: Int, width: Width?) -> [Step] {
+  size = group_size(program, queue.size, width)
   if size == 0 { return [] }
   next = queue_after(program[..size], queue) else return []
   [Step { number, issued: program[..size], queue: next }]
-    + steps_of(program[size..], next, number + 1)
+    + steps_of(program[size..], next, number + 1, width)
 }
 
 pub spec fn Cycle.step(self) -> Step { Step { number: @number, issued: @issued, queue: @queue } }
@@ -47,11 +48,15 @@ pub spec fn fault_of(instruction: Instruction, queue: [Int]) -> Fault {
 }
 
 // A machine with a program loaded. It decodes the whole program once, as it loads it.
-pub type Machine { pub readonly program: List<Instruction>, pub readonly capacity: Int }
-  claim peak_length(@program, 0) <= @capacity
+pub type Machine {
+  pub readonly program: List<Instruction>,
+  pub readonly capacity: Int,
+  pub readonly width: Width?,
+}
+  claim peak_length(@program, 0, @width) <= @capacity
 
 // The code has to come from `encoding.encode`.
-pub fn Machine.load(code: [u8], capacity: Int) -> Machine fails QueueTooSmall {
+pub fn Machine.load(code: [u8], capacity: Int, width: Width?) -> Machine fails QueueTooSmall {
   proved require any original: List<Instruction> { code == original.flat_map(encoding.bytes_of) }
   claim terminates
   claim never panics
@@ -60,17 +65,20 @@ pub fn Machine.load(code: [u8], capacity: Int) -> Machine fails QueueTooSmall {
   claim every original: List<Instruction> {
     if code == original.flat_map(encoding.bytes_of) {
       if fails QueueTooSmall(refusal) {
-        refusal.needed == peak_length(original, 0) and refusal.needed > capacity
+        refusal.needed == peak_length(original, 0, width) and refusal.needed > capacity
       } else {
-        succeeds and result.program == original and result.capacity == capacity
+        succeeds
+          and result.program == original
+          and result.capacity == capacity
+          and result.width == width
       }
     }
   }
 
   program = encoding.decode(code) catch _ { panic("the code isn't an encoded program") }
-  needed = issue.capacity_needed(program)
+  needed = issue.capacity_needed(program, width)
   if needed > capacity { fail QueueTooSmall { needed } }
-  Machine { program, capacity }
+  Machine { program, capacity, width }
 }
 
 // Shows each cycle to `watch`.
@@ -97,11 +105,11 @@ pub fn Machine.run(self, watch: fn(Cycle)) -> Finish fails Faulted | NoSingleAns
   }
 
   // The capacity that `load` asked for is all used, and never exceeded.
-  claim if succeeds { result.greatest_length == peak_length(@program, 0) }
+  claim if succeeds { result.greatest_length == peak_length(@program, 0, @width) }
   claim before show_cycle(cycle, _) { cycle.queue.size <= @capacity }
 
   // Every cycle that's completed is shown, once and in order, and a fault is in the one after.
-  spec steps = steps_of(@program, [], 1)
+  spec steps = steps_of(@program, [], 1, @width)
   claim before show_cycle(cycle, _) { steps.get(show_cycle.calls.size) == cycle.step() }
   claim show_cycle.calls.size == steps.size
   claim if succeeds { result.cycle_count == steps.size }
@@ -115,16 +123,16 @@ pub fn Machine.run(self, watch: fn(Cycle)) -> Finish fails Faulted | NoSingleAns
     invariant 0 <= next <= @program.size and queue.size <= greatest_length
     invariant if leaves_one_value(@program, 0) { leaves_one_value(@program[next..], queue.size) }
     invariant queue_after(@program[next..], queue) == queue_after(@program, [])
-    invariant peak_length(@program, 0)
-      == max(greatest_length, peak_length(@program[next..], queue.size))
+    invariant peak_length(@program, 0, @width)
+      == max(greatest_length, peak_length(@program[next..], queue.size, @width))
     invariant every faulted: Faulted {
       is_first_fault(@program[next..], queue, faulted) == is_first_fault(@program, [], faulted)
     }
 
     invariant cycle_count == show_cycle.calls.size and cycle_count <= min(next, steps.size)
-    invariant steps[cycle_count..] == steps_of(@program[next..], queue, cycle_count + 1)
+    invariant steps[cycle_count..] == steps_of(@program[next..], queue, cycle_count + 1, @width)
 
-    group = issue.next_group(@program[next..], queue.size)
+    group = issue.next_group(@program[next..], queue.size, @width)
     if group.size == 0 {
       fail Faulted { cycle: cycle_count + 1, instruction: @program[next], fault: :too_few_values }
     }

@@ -9,13 +9,13 @@ const difference_of_squares: List<Instruction> = [
   :binary(:mul),
 ]
 
-fn load(program: [Instruction], capacity: Int) -> Machine {
-  Machine.load(encoding.encode(program), capacity)
+fn load(program: [Instruction], capacity: Int, width: Width? = none) -> Machine {
+  Machine.load(encoding.encode(program), capacity, width)
 }
 
-fn queues(program: [Instruction]) -> List<List<Int>> {
+fn queues(program: [Instruction], width: Width? = none) -> List<List<Int>> {
   var seen = List<List<Int>>()
-  _ = load(program, 4).run(cycle => seen.push(cycle.queue))
+  _ = load(program, 4, width).run(cycle => seen.push(cycle.queue))
   seen
 }
 
@@ -70,6 +70,25 @@ test "an arithmetic fault comes before a later missing operand, or the values th
   expect queues([:load(1), :load(0), :binary(:div), later]) fails Faulted {
     cycle: 2,
     instruction: :binary(:div),
+    fault: :division_by_zero,
+  }
+}
+
+test "an instruction that the width holds back starts the next cycle, and others may join it" {
+  // The add is held back from the copies, and the sub joins it.
+  expect queues(difference_of_squares, 2) == [[7, 3], [7, 3, 7, 3], [10, 4], [40]]
+}
+
+test "a narrower run needs room for its own cycles" {
+  expect load(difference_of_squares, 3, 1) fails QueueTooSmall { needed: 4 }
+  expect load(difference_of_squares, 4, 1).run(_ => {})
+    == Finish { answer: 40, cycle_count: 7, greatest_length: 4 }
+}
+
+test "a fault names its cycle in the narrower run" {
+  expect queues([:load(1), :load(0), :binary(:rem)], 1) fails Faulted {
+    cycle: 3,
+    instruction: :binary(:rem),
     fault: :division_by_zero,
   }
 }
