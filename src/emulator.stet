@@ -6,14 +6,15 @@ import ./encoding { bytes_of }
 import ./formula { Formula }
 import ./grammar
 import ./instruction { Instruction, leaves_one_value, outcome, queue_after, text_of }
-import ./issue { peak_length }
+import ./issue { Width, peak_length }
 import ./machine {
   Cycle, Faulted, Finish, Machine, NoSingleAnswer, QueueTooSmall, is_first_fault, steps_of,
 }
 
 part proofs/emulator
 
-pub fn emulate(formula: Formula, capacity: Int) fails QueueTooSmall | Faulted | NoSingleAnswer {
+pub fn emulate(formula: Formula, capacity: Int, width: Width?)
+    fails QueueTooSmall | Faulted | NoSingleAnswer {
   claim never panics
 
   // The answer equals direct evaluation, and the machine only faults if that would too.
@@ -25,15 +26,15 @@ pub fn emulate(formula: Formula, capacity: Int) fails QueueTooSmall | Faulted | 
   // A formula is refused exactly if its program would overflow, with the capacity that it needs.
   claim every compiler.compile(_) returned compiled {
     if fails QueueTooSmall(refusal) {
-      refusal.needed == peak_length(compiled.instructions, 0, none) and refusal.needed > capacity
+      refusal.needed == peak_length(compiled.instructions, 0, width) and refusal.needed > capacity
     } else {
-      peak_length(compiled.instructions, 0, none) <= capacity
+      peak_length(compiled.instructions, 0, width) <= capacity
     }
   }
 
   // The cycles that are printed are those of the compiled program, with none left out.
   spec instructions = compiler.compile(formula).instructions
-  spec steps = steps_of(instructions, [], 1, none)
+  spec steps = steps_of(instructions, [], 1, width)
   claim before print_cycle(cycle) { steps.get(print_cycle.calls.size) == cycle.step() }
   claim print_cycle.calls.size == if fails QueueTooSmall(_) { 0 } else { steps.size }
   claim if fails Faulted(faulted) {
@@ -53,24 +54,25 @@ pub fn emulate(formula: Formula, capacity: Int) fails QueueTooSmall | Faulted | 
     print_listing called
       and print_cycle.calls.size == steps.size
       and finish.cycle_count == steps.size
-      and finish.greatest_length == peak_length(instructions, 0, none)
+      and finish.greatest_length == peak_length(instructions, 0, width)
       and code_size == instructions.flat_map(bytes_of).size
       and loaded.program == instructions
       and loaded.capacity == capacity
+      and loaded.width == width
   }
 
   claim never uses Console except [print_listing, print_cycle, print_summary]
 
   program = compiler.compile(formula)
   code = encoding.encode(program.instructions)
-  machine = Machine.load(code, capacity, none)
+  machine = Machine.load(code, capacity, width)
   print_listing(machine.program, program.level_sizes)
   finish = machine.run(cycle => print_cycle(cycle))
   print_summary(finish, code.size, machine)
 }
 
 // Runs a student's program exactly as it's written.
-pub fn emulate_program(instructions: [Instruction], capacity: Int)
+pub fn emulate_program(instructions: [Instruction], capacity: Int, width: Width?)
     fails QueueTooSmall | Faulted | NoSingleAnswer {
   claim never panics
 
@@ -82,7 +84,7 @@ pub fn emulate_program(instructions: [Instruction], capacity: Int)
   }
 
   // It's refused exactly if it would overflow, with the capacity that it needs.
-  spec needed = peak_length(instructions, 0, none)
+  spec needed = peak_length(instructions, 0, width)
   spec fits = needed <= capacity
   claim if fails QueueTooSmall(refusal) { refusal.needed == needed and not fits } else { fits }
 
@@ -95,7 +97,7 @@ pub fn emulate_program(instructions: [Instruction], capacity: Int)
   }
 
   // The cycles that are printed are its own, with none left out.
-  spec steps = steps_of(instructions, [], 1, none)
+  spec steps = steps_of(instructions, [], 1, width)
   claim before print_cycle(cycle) {
     print_plain_listing called
       and steps.get(print_cycle.calls.size) == cycle.step()
@@ -120,12 +122,13 @@ pub fn emulate_program(instructions: [Instruction], capacity: Int)
       and code_size == instructions.flat_map(bytes_of).size
       and loaded.program == instructions
       and loaded.capacity == capacity
+      and loaded.width == width
   }
 
   claim never uses Console except [print_plain_listing, print_formula, print_cycle, print_summary]
 
   code = encoding.encode(instructions)
-  machine = Machine.load(code, capacity, none)
+  machine = Machine.load(code, capacity, width)
   print_plain_listing(machine.program)
   if decompiler.decompile(machine.program) is some(formula) { print_formula(formula) }
   finish = machine.run(cycle => print_cycle(cycle))
@@ -263,7 +266,7 @@ fn add_values(edit line: Text, values: [Int]) {
 fn print_summary(finish: Finish, code_size: Int, machine: Machine) {
   claim io.printed() == summary_lines(
     finish.answer, code_size, machine.program.size, finish.cycle_count, finish.greatest_length,
-    machine.capacity,
+    machine.capacity, machine.width,
   )
 
   Console.print("")
@@ -271,6 +274,7 @@ fn print_summary(finish: Finish, code_size: Int, machine: Machine) {
   Console.print(
     "code size: {code_size.with_noun("byte")}, {machine.program.size.with_noun("instruction")}"
   )
-  Console.print("cycles: {finish.cycle_count}")
+  at_width: Text = if machine.width is some(width) { " at width {width}" } else { "" }
+  Console.print("cycles: {finish.cycle_count}{at_width}")
   Console.print("greatest queue length: {finish.greatest_length} of {machine.capacity}")
 }

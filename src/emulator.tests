@@ -129,8 +129,8 @@ data PlainCycle { issued: List<Text>, queue: List<Int> }
 data PlainRun { cycles: List<PlainCycle>, fault: Text? = none }
 
 // Runs one instruction at a time, and starts a new cycle whenever one reads a result of the current
-// cycle.
-fn run_plainly(program: [Decoded]) -> PlainRun {
+// cycle, or that cycle is as wide as the machine.
+fn run_plainly(program: [Decoded], width: Int?) -> PlainRun {
   var queue = List<Slot>(), issued = List<Text>(), cycles = List<PlainCycle>()
   for instruction in program {
     opcode = instruction.bytes[0]
@@ -149,7 +149,7 @@ fn run_plainly(program: [Decoded]) -> PlainRun {
       queue[..instruction.takes]
     }
 
-    if operands.any(slot => slot.cycle == cycles.size) {
+    if operands.any(slot => slot.cycle == cycles.size) or width == issued.size {
       cycles.push(PlainCycle { issued, queue: queue.map(slot => slot.value) })
       issued = []
     }
@@ -228,7 +228,18 @@ fn expected_cycles(cycles: [PlainCycle]) -> Text {
   lines
 }
 
+fn expected_cycle_count(run: PlainRun, width: Int?) -> Text {
+  if width is some(most) { "{run.cycles.size} at width {most}" } else { "{run.cycles.size}" }
+}
+
 // ## The comparison
+
+// A generated Int would seldom be narrow enough to hold anything back.
+type NarrowWidth = Int where 1 <= it <= 8
+
+fn width_option(width: Int?) -> Text {
+  if width is some(most) { "-w {most}" } else { "" }
+}
 
 fn listed_bytes(output: Str) -> List<u8> {
   var bytes = List<u8>()
@@ -244,11 +255,12 @@ fn failure(message: Str, stdout: Str = "") -> CommandResult {
   CommandResult { exit_code: 1, stdout, stderr: "queue-machine: {message}\n" }
 }
 
-fn check_against_model(formula: Term) {
-  result = run_command("-c 1000000 '{formula.text}'")
+fn check_against_model(formula: Term, width: Int?) {
+  arguments = "{width_option(width)} '{formula.text}'"
+  result = run_command("-c 1000000 {arguments}")
   code = listed_bytes(result.stdout)
   program = decode_all(code)
-  run = run_plainly(program)
+  run = run_plainly(program, width)
   trace = "{expected_listing(program)}\n{expected_cycles(run.cycles)}"
   if run.fault is some(message) {
     expect formula.value is none
@@ -263,21 +275,21 @@ fn check_against_model(formula: Term) {
     {trace}
     answer: {answer}
     code size: {code.size.with_commas()} bytes, {program.size.with_noun("instruction")}
-    cycles: {run.cycles.size}
+    cycles: {expected_cycle_count(run, width)}
     greatest queue length: {greatest}
     """
   expect result == CommandResult { stdout: "{output} of 1000000\n" }
-  expect run_command("-c {greatest} '{formula.text}'")
+  expect run_command("-c {greatest} {arguments}")
     == CommandResult { stdout: "{output} of {greatest}\n" }
   if greatest > 1 {
-    expect run_command("-c {greatest - 1} '{formula.text}'") == failure(
+    expect run_command("-c {greatest - 1} {arguments}") == failure(
       "this formula needs a queue capacity of {greatest}, but --capacity is {greatest - 1}"
     )
   }
 }
 
-fn check_with_tool(formula: Term) {
-  scenarios.run(command.main, autostart: false, () => check_against_model(formula))
+fn check_with_tool(formula: Term, width: Int? = none) {
+  scenarios.run(command.main, autostart: false, () => check_against_model(formula, width))
 }
 
 test "the whole output matches the model" (steps: List<Step>, may_fault: Bool) with scenarios {
@@ -357,14 +369,14 @@ fn program_from(moves: [Move], has_operands: Bool, leaves_one: Bool) -> List<Tex
 }
 
 // The greatest length of the queue, when ones and products stand in so that no arithmetic faults.
-fn expected_need(program: [Decoded]) -> Int {
+fn expected_need(program: [Decoded], width: Int?) -> Int {
   harmless = program.map(instruction => match instruction.bytes[0] {
     1 => decode_first([1, 1])
     2..=4 => instruction
     else => decode_first([Symbol.times.opcode])
   })
 
-  run_plainly(harmless).cycles.map(cycle => cycle.queue.size).max() else 0
+  run_plainly(harmless, width).cycles.map(cycle => cycle.queue.size).max() else 0
 }
 
 // The positions of the instructions whose values are copied, or none if an operand is missing.
@@ -417,8 +429,8 @@ fn expected_formula(program: [Decoded]) -> Text? {
   if queue.size == 1 { definitions.join("") + queue[0].text } else { none }
 }
 
-fn expected_result(program: [Decoded], capacity: Int) -> CommandResult {
-  need = expected_need(program)
+fn expected_result(program: [Decoded], capacity: Int, width: Int?) -> CommandResult {
+  need = expected_need(program, width)
   if need > capacity {
     return failure("this program needs a queue capacity of {need}, but --capacity is {capacity}")
   }
@@ -430,7 +442,7 @@ fn expected_result(program: [Decoded], capacity: Int) -> CommandResult {
   }
 
   if expected_formula(program) is some(formula) { stdout += "\ncomputes: {formula}\n" }
-  run = run_plainly(program)
+  run = run_plainly(program, width)
   stdout += "\n{expected_cycles(run.cycles)}"
   if run.fault is some(message) { return failure(message, stdout) }
   left = run.cycles[run.cycles.size - 1].queue
@@ -442,7 +454,7 @@ fn expected_result(program: [Decoded], capacity: Int) -> CommandResult {
 
     answer: {left[0]}
     code size: {code_size.with_commas()} bytes, {program.size.with_noun("instruction")}
-    cycles: {run.cycles.size}
+    cycles: {expected_cycle_count(run, width)}
     greatest queue length: {need} of {capacity}
 
     """
@@ -453,15 +465,15 @@ fn answer_line(result: CommandResult) -> Text? {
   try result.stdout.lines().first_where(line => line.starts_with("answer: "))
 }
 
-fn check_program(written: [Text]) {
-  arguments = "-p '{written.join(", ")}'"
+fn check_program(written: [Text], width: Int? = none) {
+  arguments = "{width_option(width)} -p '{written.join(", ")}'"
   result = run_command("-c 1000000 {arguments}")
   program = decode_all(listed_bytes(result.stdout))
   expect program.map(instruction => instruction.text) == written
-  expect result == expected_result(program, 1000000)
-  need = expected_need(program)
+  expect result == expected_result(program, 1000000, width)
+  need = expected_need(program, width)
   for capacity in [need - 1, need].filter(capacity => capacity >= 1) {
-    expect run_command("-c {capacity} {arguments}") == expected_result(program, capacity)
+    expect run_command("-c {capacity} {arguments}") == expected_result(program, capacity, width)
   }
 
   // Entered as a formula, what it computes gives the same answer, or faults too.
@@ -481,8 +493,9 @@ test "a program's whole output matches the model" (
   scenarios.run(command.main, autostart: false, () => check_program(written))
 }
 
+const choices: List<Text> = ["load 0", "copy 0", "copy 1", "rotate", "neg", "div"]
+
 test "every short program matches the model" with scenarios {
-  choices: List<Text> = ["load 0", "copy 0", "copy 1", "rotate", "neg", "div"]
   written: List<Text> = [
     each("load -9223372036854775808", "neg"),
     each(choices),
@@ -496,4 +509,66 @@ test "a program with a hundred names matches the model" with scenarios {
   var written: List<Text> = ["load 1"]
   for _ in 0..100 { written += ["copy 0", "mul", "neg"] }
   scenarios.run(command.main, autostart: false, () => check_program(written))
+}
+
+// ## A narrower machine
+
+test "a formula's whole output matches the model at a narrow width" (
+  steps: List<Step>,
+  may_fault: Bool,
+  width: NarrowWidth,
+) with scenarios {
+  check_with_tool(formula_from(steps, may_fault), width)
+}
+
+test "a program's whole output matches the model at a narrow width" (
+  moves: List<Move>,
+  has_operands: Bool,
+  leaves_one: Bool,
+  width: NarrowWidth,
+) with scenarios {
+  written = program_from(moves, has_operands, leaves_one)
+  scenarios.run(command.main, autostart: false, () => check_program(written, width))
+}
+
+test "every short program matches the model at widths 1 and 2" with scenarios {
+  written: List<Text> = ["load 7", "load 3", each(choices), each(choices), each(choices)]
+  width = each(1, 2)
+  scenarios.run(command.main, autostart: false, () => check_program(written, width))
+}
+
+// The output above the first cycle, which is the listing and any `computes:` line.
+fn heading(result: CommandResult) -> Text { result.stdout.cut_text("cycle 1  ").0 }
+
+fn code_size_line(result: CommandResult) -> Text? {
+  try result.stdout.lines().first_where(line => line.starts_with("code size: "))
+}
+
+// This compares the command with itself, so it can't share a mistake with the model.
+fn check_same_but_for_cycles(arguments: Str, width: Int) {
+  wide = run_command("-c 1000000 {arguments}")
+  narrow = run_command("-c 1000000 -w {width} {arguments}")
+  expect heading(narrow) == heading(wide)
+  expect answer_line(narrow) == answer_line(wide)
+  expect code_size_line(narrow) == code_size_line(wide)
+  expect narrow.exit_code == wide.exit_code
+}
+
+test "a width changes neither a formula's code nor its answer" (
+  steps: List<Step>,
+  may_fault: Bool,
+  width: NarrowWidth,
+) with scenarios {
+  arguments = "'{formula_from(steps, may_fault).text}'"
+  scenarios.run(command.main, autostart: false, () => check_same_but_for_cycles(arguments, width))
+}
+
+test "a width changes neither what a program computes nor its answer" (
+  moves: List<Move>,
+  has_operands: Bool,
+  leaves_one: Bool,
+  width: NarrowWidth,
+) with scenarios {
+  arguments = "-p '{program_from(moves, has_operands, leaves_one).join(", ")}'"
+  scenarios.run(command.main, autostart: false, () => check_same_but_for_cycles(arguments, width))
 }

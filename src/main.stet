@@ -7,6 +7,7 @@ import system
 import ./assembler { BadInstruction, NoInstructions }
 import ./emulator
 import ./grammar
+import ./issue { Width }
 import ./machine { Faulted, NoSingleAnswer, QueueTooSmall }
 import ./parser
 
@@ -30,10 +31,14 @@ data Options {
   text: cli.AnyText?,       // uses + - * / % ( ) and names, as in 'x = 7 - 3; x * (x + 1)'
   program: Bool,            // run your own program in place of a formula, as in 'load 7, neg'
   capacity: Capacity = 16,  // how many values the queue holds
+  width: Width?,            // the most instructions that a cycle may issue (no limit by default)
 }
 
 Options is cli.Cli {
-  text as "FORMULA", program as "-p --program", capacity as "-c --capacity N"
+  text as "FORMULA",
+  program as "-p --program",
+  capacity as "-c --capacity N",
+  width as "-w --width N"
 }
 
 fn main() -> u8 {
@@ -55,26 +60,27 @@ fn main() -> u8 {
 fn run(options: Options) -> u8 {
   notation: Notation = if options.program { :program } else { :formula }
   if options.text is some(argument) {
-    run_text(notation, argument.text(), options.capacity) catch e {
+    run_text(notation, argument.text(), options.capacity, options.width) catch e {
       return report(no_answer_code, e.message)
     }
 
     0
   } else {
-    run_session(notation, options.capacity) catch e { report(io_error_code, "{e}") }
+    run_session(notation, options.capacity, options.width) catch e { report(io_error_code, "{e}") }
   }
 }
 
 // Runs each line of standard input, and carries on past those with no answer. Returns the exit
 // code.
-fn run_session(notation: Notation, capacity: Capacity) -> u8 fails io.Error {
+fn run_session(notation: Notation, capacity: Capacity, width: Width?) -> u8 fails io.Error {
   // What's run is the line that was just read, and never one that has filled a terminal's buffer of
   // 4,095 bytes, since the rest of it may have been dropped.
-  claim before run_text(written_in, text, room) {
+  claim before run_text(written_in, text, room, limit) {
     last io.Reader.read_line returned some(line)
       and text == line.utf8_lossy()
       and written_in == notation
       and room == capacity
+      and limit == width
       and (line.size < 4095 or Terminal.is_terminal(:input) returned false)
   }
 
@@ -102,7 +108,7 @@ fn run_session(notation: Notation, capacity: Capacity) -> u8 fails io.Error {
       Console.print("{notation.name}: {printf.replace_control_chars(text.replace("\t", " "))}")
     }
 
-    run_text(notation, text, capacity) catch e {
+    run_text(notation, text, capacity, width) catch e {
       exit_code = report(no_answer_code, "line {line_number}: {e.message}")
     }
 
@@ -115,37 +121,38 @@ fn run_session(notation: Notation, capacity: Capacity) -> u8 fails io.Error {
 
 type NoAnswer { message: Text }
 
-fn run_text(notation: Notation, text: Str, capacity: Capacity) fails NoAnswer {
-  claim before run_formula(given, room) {
-    notation is :formula and given == text and room == capacity
+fn run_text(notation: Notation, text: Str, capacity: Capacity, width: Width?) fails NoAnswer {
+  claim before run_formula(given, room, limit) {
+    notation is :formula and given == text and room == capacity and limit == width
   }
 
-  claim before run_program(given, room) {
-    notation is :program and given == text and room == capacity
+  claim before run_program(given, room, limit) {
+    notation is :program and given == text and room == capacity and limit == width
   }
 
   match notation {
-    :formula => run_formula(text, capacity)
-    :program => run_program(text, capacity)
+    :formula => run_formula(text, capacity, width)
+    :program => run_program(text, capacity, width)
   }
 }
 
-fn run_formula(text: Str, capacity: Capacity) fails NoAnswer {
+fn run_formula(text: Str, capacity: Capacity, width: Width?) fails NoAnswer {
   claim never panics
 
-  // What's run is the parsed text, unchanged, on a queue of the capacity that was asked for.
-  claim before emulator.emulate(formula, room) {
+  // What's run is the parsed text, unchanged, at the capacity and the width that were asked for.
+  claim before emulator.emulate(formula, room, limit) {
     parser.parse(text) returned formula
       and grammar.meaning_of(text) is some(expression)
       and formula.value() == expression.value()
       and room == capacity
+      and limit == width
   }
 
   claim emulator.emulate.calls.size == if grammar.meaning_of(text) is none { 0 } else { 1 }
   claim succeeds == (emulator.emulate returned _)
   claim never uses Console except [emulator.emulate]
 
-  emulator.emulate(parser.parse(text), capacity) catch failure {
+  emulator.emulate(parser.parse(text), capacity, width) catch failure {
     message = match failure {
       scan.ParseError(e) => "{position_of(e)}: {e.message}"
       QueueTooSmall(e) => refusal_message(:formula, e, capacity)
@@ -157,19 +164,21 @@ fn run_formula(text: Str, capacity: Capacity) fails NoAnswer {
   }
 }
 
-fn run_program(text: Str, capacity: Capacity) fails NoAnswer {
+fn run_program(text: Str, capacity: Capacity, width: Width?) fails NoAnswer {
   claim never panics
 
-  // What's run is what the text spells, on a queue of the capacity that was asked for.
-  claim before emulator.emulate_program(instructions, room) {
-    assembler.are_spelled(assembler.items_of(text), instructions) and room == capacity
+  // What's run is what the text spells, at the capacity and the width that were asked for.
+  claim before emulator.emulate_program(instructions, room, limit) {
+    assembler.are_spelled(assembler.items_of(text), instructions)
+      and room == capacity
+      and limit == width
   }
 
   claim emulator.emulate_program.calls.size == if assembler.assemble(text) fails _ { 0 } else { 1 }
   claim succeeds == (emulator.emulate_program returned _)
   claim never uses Console except [emulator.emulate_program]
 
-  emulator.emulate_program(assembler.assemble(text), capacity) catch failure {
+  emulator.emulate_program(assembler.assemble(text), capacity, width) catch failure {
     message: Text = match failure {
       BadInstruction(e) => "instruction {e.number}: {e.mistake.message}"
       NoInstructions(_) => "the program has no instructions"

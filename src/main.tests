@@ -400,3 +400,277 @@ test "the help describes programs" with scenarios {
     expect run_command("--help").stdout.contains("-p, --program")
   })
 }
+
+// ## A narrower machine
+
+test "at width 1, each instruction has a cycle of its own" with scenarios {
+  stdout = """
+    level  address  instruction   bytes
+        1  0000     load 7        01 07
+           0002     load 3        01 03
+           0004     load 2        01 02
+           0006     load 1        01 01
+        2  0008     sub           11
+           0009     add           10
+        3  000a     mul           12
+
+    cycle 1  load 7
+      queue  [7]
+    cycle 2  load 3
+      queue  [7, 3]
+    cycle 3  load 2
+      queue  [7, 3, 2]
+    cycle 4  load 1
+      queue  [7, 3, 2, 1]
+    cycle 5  sub
+      queue  [2, 1, 4]
+    cycle 6  add
+      queue  [4, 3]
+    cycle 7  mul
+      queue  [12]
+
+    answer: 12
+    code size: 11 bytes, 7 instructions
+    cycles: 7 at width 1
+    greatest queue length: 4 of 16
+
+    """
+  with_tool(() => {
+    expect run_command("--width 1 '(7 - 3) * (2 + 1)'") == CommandResult { stdout }
+  })
+}
+
+test "at width 2, a wide level takes several cycles" with scenarios {
+  stdout = """
+    level  address  instruction   bytes
+        1  0000     load 1        01 01
+           0002     load 2        01 02
+           0004     load 3        01 03
+           0006     load 4        01 04
+           0008     load 5        01 05
+           000a     load 6        01 06
+           000c     load 7        01 07
+           000e     load 8        01 08
+        2  0010     add           10
+           0011     add           10
+           0012     add           10
+           0013     add           10
+        3  0014     mul           12
+           0015     mul           12
+        4  0016     sub           11
+
+    cycle 1  load 1, load 2
+      queue  [1, 2]
+    cycle 2  load 3, load 4
+      queue  [1, 2, 3, 4]
+    cycle 3  load 5, load 6
+      queue  [1, 2, 3, 4, 5, 6]
+    cycle 4  load 7, load 8
+      queue  [1, 2, 3, 4, 5, 6, 7, 8]
+    cycle 5  add, add
+      queue  [5, 6, 7, 8, 3, 7]
+    cycle 6  add, add
+      queue  [3, 7, 11, 15]
+    cycle 7  mul, mul
+      queue  [21, 165]
+    cycle 8  sub
+      queue  [-144]
+
+    answer: -144
+    code size: 23 bytes, 15 instructions
+    cycles: 8 at width 2
+    greatest queue length: 8 of 16
+
+    """
+  with_tool(() => {
+    expect run_command("-w 2 '(1 + 2) * (3 + 4) - (5 + 6) * (7 + 8)'") == CommandResult { stdout }
+  })
+}
+
+test "the totals give a width that held nothing back" with scenarios {
+  stdout = """
+    level  address  instruction   bytes
+        1  0000     load 7        01 07
+           0002     load 3        01 03
+           0004     load 2        01 02
+           0006     load 1        01 01
+        2  0008     sub           11
+           0009     add           10
+        3  000a     mul           12
+
+    cycle 1  load 7, load 3, load 2, load 1
+      queue  [7, 3, 2, 1]
+    cycle 2  sub, add
+      queue  [4, 3]
+    cycle 3  mul
+      queue  [12]
+
+    answer: 12
+    code size: 11 bytes, 7 instructions
+    cycles: 3 at width 100
+    greatest queue length: 4 of 8
+
+    """
+  with_tool(() => {
+    expect run_command("-w 100 -c 8 '(7 - 3) * (2 + 1)'") == CommandResult { stdout }
+  })
+}
+
+test "a fault comes after the cycles of the narrower run" with scenarios {
+  stdout = """
+    level  address  instruction   bytes
+        1  0000     load 7        01 07
+           0002     load 3        01 03
+           0004     load 2        01 02
+           0006     load 0        01 00
+        2  0008     sub           11
+           0009     div           13
+        3  000a     mul           12
+
+    cycle 1  load 7
+      queue  [7]
+    cycle 2  load 3
+      queue  [7, 3]
+    cycle 3  load 2
+      queue  [7, 3, 2]
+    cycle 4  load 0
+      queue  [7, 3, 2, 0]
+    cycle 5  sub
+      queue  [2, 0, 4]
+
+    """
+  with_tool(() => {
+    expect run_command("-w 1 '(7 - 3) * (2 / 0)'")
+      == CommandResult { ..refusal("div faulted in cycle 6: division by zero"), stdout }
+  })
+}
+
+test "a program's held-back instruction is joined by the next" with scenarios {
+  stdout = """
+    address  instruction   bytes
+    0000     load 9        01 09
+    0002     load 5        01 05
+    0004     load 2        01 02
+    0006     rotate        03
+    0007     sub           11
+    0008     div           13
+
+    computes: 9 / (5 - 2)
+
+    cycle 1  load 9, load 5
+      queue  [9, 5]
+    cycle 2  load 2, rotate
+      queue  [5, 2, 9]
+    cycle 3  sub
+      queue  [9, 3]
+    cycle 4  div
+      queue  [3]
+
+    answer: 3
+    code size: 9 bytes, 6 instructions
+    cycles: 4 at width 2
+    greatest queue length: 3 of 16
+
+    """
+  with_tool(() => {
+    expect run_command("-p -w 2 'load 9, load 5, load 2, rotate, sub, div'")
+      == CommandResult { stdout }
+  })
+}
+
+test "the width applies to each program of a session" with scenarios {
+  input = "load 1, load 2, add, sub\nload 5, copy 0, mul\n"
+  stdout = """
+    program: load 1, load 2, add, sub
+    address  instruction   bytes
+    0000     load 1        01 01
+    0002     load 2        01 02
+    0004     add           10
+    0005     sub           11
+
+    cycle 1  load 1
+      queue  [1]
+    cycle 2  load 2
+      queue  [1, 2]
+    cycle 3  add
+      queue  [3]
+
+    program: load 5, copy 0, mul
+    address  instruction   bytes
+    0000     load 5        01 05
+    0002     copy 0        02 00
+    0004     mul           12
+
+    computes: t1 = 5; t1 * t1
+
+    cycle 1  load 5
+      queue  [5]
+    cycle 2  copy 0
+      queue  [5, 5]
+    cycle 3  mul
+      queue  [25]
+
+    answer: 25
+    code size: 5 bytes, 3 instructions
+    cycles: 3 at width 1
+    greatest queue length: 2 of 16
+
+
+    """
+  with_tool(() => {
+    expect run_command("--program --width 1", input: input) == CommandResult {
+      ..refusal("line 1: sub faulted in cycle 4: too few values in the queue"),
+      stdout,
+    }
+  })
+}
+
+test "the width applies to each formula of a session" with scenarios {
+  with_tool(() => {
+    answered = run_command("-w 1 7-3").stdout
+    expect answered.contains("\ncycles: 3 at width 1\n")
+    expect run_command("-w 1", input: "7-3\n7-3\n")
+      == CommandResult { stdout: "formula: 7-3\n{answered}\n".repeat(2) }
+  })
+}
+
+test "a formula that only fits on the wider machine is refused with what it needs" with scenarios {
+  formula = "'x = 7 - 3; x * (x + 1)'"
+  with_tool(() => {
+    expect run_command("-c 2 {formula}").stdout.ends_with("length: 2 of 2\n")
+    expect run_command("-c 2 -w 1 {formula}")
+      == refusal("this formula needs a queue capacity of 3, but --capacity is 2")
+    expect run_command("-c 3 -w 1 {formula}").stdout.ends_with("length: 3 of 3\n")
+  })
+}
+
+test "a formula that only fits on the narrower machine runs there" with scenarios {
+  formula = "'(1 + 2) * (3 + 4)'"
+  with_tool(() => {
+    expect run_command("-c 3 {formula}")
+      == refusal("this formula needs a queue capacity of 4, but --capacity is 3")
+    expect run_command("-c 3 -w 3 {formula}").stdout.ends_with("length: 3 of 3\n")
+  })
+}
+
+test "a width is any positive integer" with scenarios {
+  with_tool(() => {
+    for option in ["--width", "-w"] {
+      for width in ["0", "-1", "x", "1.5", "''", "9223372036854775808", ""] {
+        result = run_command("{option} {width} '7 - 3'")
+        expect result.exit_code == 2 and result.stdout == "" and result.stderr.contains("--width")
+      }
+
+      for width in [2, Int.max_value()] {
+        expect run_command("{option} {width} '7 - 3'").stdout
+          .contains("cycles: 2 at width {width}\n")
+      }
+    }
+  })
+}
+
+test "the help describes the width" with scenarios {
+  with_tool(() => {
+    expect run_command("--help").stdout.contains("-w, --width N")
+  })
+}

@@ -66,6 +66,7 @@ spec fn summary_lines(
   cycles: Int,
   greatest: Int,
   capacity: Int,
+  width: Width?,
 ) -> [u8] {
   "\nanswer: "
     + signed_decimal(answer)
@@ -75,11 +76,16 @@ spec fn summary_lines(
     + counted(count, "instruction")
     + "\ncycles: "
     + signed_decimal(cycles)
+    + width_note(width)
     + "\ngreatest queue length: "
     + signed_decimal(greatest)
     + " of "
     + signed_decimal(capacity)
     + "\n"
+}
+
+spec fn width_note(width: Width?) -> [u8] {
+  if width is some(most) { " at width " + signed_decimal(most) } else { "" }
 }
 
 spec fn counted(count: Int, noun: [u8]) -> [u8] {
