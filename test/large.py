@@ -11,27 +11,31 @@ def run(text, capacity, *options):
     return subprocess.run(command, input=text, capture_output=True, text=True)
 
 
-def check_totals(name, output):
+def check_totals(name, output, width=None):
     """The totals have to be those of the listing and the cycles that were printed."""
     _, listing, trace, totals = re.split(r"\nlevel .*\n|\n\n", output.rstrip(), maxsplit=3)
     rows, cycles = listing.splitlines(), trace.splitlines()[::2]
     code_size = sum(len(row.rsplit("  ", 1)[1].split()) for row in rows)
     assert f"code size: {code_size:,} bytes, {len(rows):,} instructions\n" in totals, (name, totals)
-    assert f"cycles: {len(cycles)}\n" in totals, (name, totals)
+    at_width = f" at width {width}" if width else ""
+    assert f"cycles: {len(cycles)}{at_width}\n" in totals, (name, totals)
     assert sum(cycle.count(",") + 1 for cycle in cycles) == len(rows), name
+    if width:
+        assert max(cycle.count(",") + 1 for cycle in cycles) <= width, name
 
 
-def check(name, formula, answer, needed):
+def check(name, formula, answer, needed, width=None):
+    options = ["--width", str(width)] if width else []
     start = time.monotonic()
-    refused = run(formula, needed - 1)
+    refused = run(formula, needed - 1, *options)
     assert refused.returncode == 1, (name, refused.stderr)
     assert f"needs a queue capacity of {needed}," in refused.stderr, (name, refused.stderr)
 
-    result = run(formula, needed)
+    result = run(formula, needed, *options)
     assert result.returncode == 0, (name, result.stderr)
     assert f"\nanswer: {answer}\n" in result.stdout, (name, result.stdout[-200:])
     assert f"greatest queue length: {needed} of {needed}\n" in result.stdout, name
-    check_totals(name, result.stdout)
+    check_totals(name, result.stdout, width)
     print(f"{name}: {time.monotonic() - start:.2f} s")
 
 
@@ -63,7 +67,16 @@ def define_names(count):
 size = 1 << 17
 check("long", "0" + "-1" * size, -size, 2)
 check("nested", "1-(" * size + "5" + ")" * size, 5, 3)
-check("wide", balanced_sum([str(i) for i in range(size)]), sum(range(size)), size)
+wide_sum = balanced_sum([str(i) for i in range(size)])
+check("wide", wide_sum, sum(range(size)), size)
+check("long, at width 1", "0" + "-1" * size, -size, 2, width=1)
+check("wide, at width 4,096", wide_sum, sum(range(size)), size, width=4096)
+
+# Finding a cycle's instructions mustn't look past the width, or this would take 10^10 steps.
+start = time.monotonic()
+refused = run(wide_sum, 16, "--width", "1")
+assert refused.returncode == 1 and f"capacity of {size}," in refused.stderr, refused.stderr
+assert time.monotonic() - start < 5
 
 names, definitions = define_names(size)
 check("crossed", definitions + balanced_sum(names + names[::-1]), 2 * sum(range(size)), 2 * size)
