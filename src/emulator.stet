@@ -17,7 +17,8 @@ pub fn emulate(formula: Formula, capacity: Int, width: Width?)
     fails QueueTooSmall | Faulted | NoSingleAnswer {
   claim never panics
 
-  // The answer equals direct evaluation, and the machine only faults if that would too.
+  // At any width, the answer equals direct evaluation, and the machine only faults if that would
+  // too.
   claim before print_summary(finish, _, _) { formula.value() == finish.answer }
   claim if succeeds { print_summary called }
   claim if fails Faulted(faulted) { formula.value() is none and faulted.fault != :too_few_values }
@@ -39,6 +40,11 @@ pub fn emulate(formula: Formula, capacity: Int, width: Width?)
   claim print_cycle.calls.size == if fails QueueTooSmall(_) { 0 } else { steps.size }
   claim if fails Faulted(faulted) {
     faulted.cycle == steps.size + 1 and is_first_fault(instructions, [], faulted)
+  }
+
+  // None of them is wider than was asked for.
+  claim before print_cycle(cycle) {
+    if width is some(most) { cycle.issued.size <= most }
   }
 
   // Before them comes its listing, and after them its totals. Nothing else is printed.
@@ -76,7 +82,7 @@ pub fn emulate_program(instructions: [Instruction], capacity: Int, width: Width?
     fails QueueTooSmall | Faulted | NoSingleAnswer {
   claim never panics
 
-  // It ends as it would if its instructions ran one at a time.
+  // At any width, it ends as it would if its instructions ran one at a time.
   claim before print_summary(finish, _, _) { outcome(instructions, []) == finish.answer }
   claim if fails Faulted(_) | NoSingleAnswer(_) { outcome(instructions, []) is none }
   claim if fails NoSingleAnswer(e) {
@@ -107,6 +113,11 @@ pub fn emulate_program(instructions: [Instruction], capacity: Int, width: Width?
   claim print_cycle.calls.size == if fits { steps.size } else { 0 }
   claim if fails Faulted(faulted) {
     faulted.cycle == steps.size + 1 and is_first_fault(instructions, [], faulted)
+  }
+
+  // None of them is wider than was asked for.
+  claim before print_cycle(cycle) {
+    if width is some(most) { cycle.issued.size <= most }
   }
 
   // Before them come its listing and any formula, and after them its totals. Nothing else is

@@ -21,7 +21,7 @@ pub fn next_group(program: [Instruction], queued: Size, width: Width?) -> Group 
   // Every operand was queued before the cycle began, so none is another member's result.
   claim every at in 0..result.size { taken_by(program[..at]) + program[at].needs() <= queued }
 
-  // The next instruction only waits if it has to.
+  // The next instruction only waits if the cycle is full, or it lacks an operand.
   claim result.size == program.size
     or width == result.size
     or result.takes + program[result.size].needs() > queued

@@ -88,7 +88,7 @@ pub fn Machine.run(self, watch: fn(Cycle)) -> Finish fails Faulted | NoSingleAns
   // It can't run forever, though `watch` may wait for as long as it likes.
   claim show_cycle.calls.size <= @program.size
 
-  // Issuing instructions together ends just as running them one at a time would.
+  // Issuing instructions together ends just as running them one at a time would, at any width.
   claim if succeeds {
     outcome(@program, []) == result.answer
   } else {
@@ -107,6 +107,11 @@ pub fn Machine.run(self, watch: fn(Cycle)) -> Finish fails Faulted | NoSingleAns
   // The capacity that `load` asked for is all used, and never exceeded.
   claim if succeeds { result.greatest_length == peak_length(@program, 0, @width) }
   claim before show_cycle(cycle, _) { cycle.queue.size <= @capacity }
+
+  // No cycle is wider than the machine.
+  claim before show_cycle(cycle, _) {
+    if @width is some(most) { cycle.issued.size <= most }
+  }
 
   // Every cycle that's completed is shown, once and in order, and a fault is in the one after.
   spec steps = steps_of(@program, [], 1, @width)
