@@ -29,7 +29,6 @@ pub fn next_group(program: [Instruction], queued: Size, width: Width?) -> Group 
   var takes = 0
   for at, instruction in program {
     invariant ready_count(program, queued) == at + ready_count(program[at..], queued - takes)
-    invariant if width is some(most) { at <= most }
 
     if width == at or not instruction.has_operands(queued - takes) {
       return Group { size: at, takes }
