@@ -70,6 +70,68 @@ A cycle issues instructions in order, and stops before the first whose operands 
 when the cycle began. So it may reach into the next level. Its instructions all take their operands
 before any of them appends its result.
 
+## A narrower machine
+A cycle issues any number of instructions, unless you give `-w N` or `--width N`. Then it issues at most
+N, which has to be at least 1. That works for formulas and for your own programs, and on standard input
+it applies to every line. Here is one formula without it:
+
+```
+$ tmp/main '(7 - 3) * (2 + 1)'
+level  address  instruction   bytes
+    1  0000     load 7        01 07
+       0002     load 3        01 03
+       0004     load 2        01 02
+       0006     load 1        01 01
+    2  0008     sub           11
+       0009     add           10
+    3  000a     mul           12
+
+cycle 1  load 7, load 3, load 2, load 1
+  queue  [7, 3, 2, 1]
+cycle 2  sub, add
+  queue  [4, 3]
+cycle 3  mul
+  queue  [12]
+
+answer: 12
+code size: 11 bytes, 7 instructions
+cycles: 3
+greatest queue length: 4 of 16
+```
+
+And here it is with it. `load 1` is held back, so it starts cycle 2, where `sub` joins it from the next
+level:
+
+```
+$ tmp/main --width 3 '(7 - 3) * (2 + 1)'
+level  address  instruction   bytes
+    1  0000     load 7        01 07
+       0002     load 3        01 03
+       0004     load 2        01 02
+       0006     load 1        01 01
+    2  0008     sub           11
+       0009     add           10
+    3  000a     mul           12
+
+cycle 1  load 7, load 3, load 2
+  queue  [7, 3, 2]
+cycle 2  load 1, sub
+  queue  [2, 1, 4]
+cycle 3  add
+  queue  [4, 3]
+cycle 4  mul
+  queue  [12]
+
+answer: 12
+code size: 11 bytes, 7 instructions
+cycles: 4 at width 3
+greatest queue length: 3 of 16
+```
+
+The listing, any `computes:` line, the answer and the code size are the same at any width. But the
+cycles end in other places, so the greatest queue length can fall, as it does here, or rise. The capacity
+that's needed goes with it, so a formula that only just fits may be refused at another width.
+
 ## Your own programs
 With `-p` or `--program`, the argument is a program in place of a formula. With no argument, each line
 of standard input is one, under the same rules as formulas.
@@ -146,31 +208,32 @@ Rotations don't show, and nothing is simplified. You can enter that formula to s
 program for it, which may need a different capacity.
 
 ## What's proved
-These hold for any text that's run as a formula, and any capacity.
+These hold for any text that's run as a formula, at any capacity and any width or none.
 - **Reading.** A text is read exactly if it fits the grammar in src/grammar.stet, with that grammar's
   precedence and grouping.
-- **The answer** equals direct evaluation of the text. The program does the formula's own operations,
-  with operands in order, even for `+` and `*`. The machine faults only if direct evaluation would, and
-  otherwise answers or refuses for lack of room. A fault is that of the first instruction to go wrong,
-  with the right cycle and reason. A definition that the answer doesn't use is never evaluated.
+- **The answer** equals direct evaluation of the text, so a width never changes it. The program does the
+  formula's own operations, with operands in order, even for `+` and `*`. The machine faults only if
+  direct evaluation would, and otherwise answers or refuses for lack of room. A fault is that of the
+  first instruction to go wrong, with the right cycle and reason. A definition that the answer doesn't
+  use is never evaluated.
 - **Levels.** Each level takes exactly the row of values that the one before it left. The program has
   one instruction for each distinct operation and named number that the answer needs, and a load for
   each use of a plain number. The rest are copies and rotations.
-- **Cycles.** Instructions issue together only if none needs another's result, and the next one waits
-  only if it lacks an operand.
+- **Cycles.** Instructions issue together only if none needs another's result, and never more of them
+  than the width. The next one waits only if it lacks an operand, or the cycle is full.
 - **Capacity.** No cycle leaves more values than the capacity. A formula is refused exactly if its
-  program would overflow, with the least capacity that would run it. That's also the greatest length
-  that's reported with an answer.
+  program would overflow at that width, with the least capacity that would run it there. That's also
+  the greatest length that's reported with an answer.
 - **The output** is the listing, then every completed cycle in order, then the totals if there's an
   answer. Each has exactly the text in src/proofs/emulator.stet, for the program that ran, with the
   names and bytes in the table above. Decoding those bytes gives back that program.
 - **Finishing.** Reading, compiling and loading always end, a run has no more cycles than
   instructions, and none of them panics.
-- **Input and output.** A session runs only the line that it has just read, at the capacity that it was
-  given, and never one of 4,095 bytes or more from a terminal. If the system reports that output was
-  lost, the exit code is 101.
+- **Input and output.** A session runs only the line that it has just read, at the capacity and the width
+  that it was given, and never one of 4,095 bytes or more from a terminal. If the system reports that
+  output was lost, the exit code is 101.
 
-These hold for any text that's run as a program, and any capacity.
+These hold for any text that's run as a program, at any capacity and any width or none.
 - **Reading.** The instructions that run are those that the text spells, in order. A text is only
   unreadable if it has no instructions, or for the first item that isn't one.
 - **The run.** The rules above on cycles, capacity, output and finishing hold, and so do those on input
@@ -195,5 +258,5 @@ The proofs stop at these points:
 
 The tests compare the parser with a separate reader, on every short text from a small alphabet and on
 long generated ones. They compare the command's whole output with a separate evaluator and machine, for
-generated formulas and programs, and run both with over 100,000 operations through the built program.
-They also try it on a real terminal and a full disk.
+generated formulas and programs, with and without a width, and run both with over 100,000 operations
+through the built program. They also try it on a real terminal and a full disk.
