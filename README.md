@@ -208,53 +208,57 @@ Rotations don't show, and nothing is simplified. You can enter that formula to s
 program for it, which may need a different capacity.
 
 ## What's proved
-These hold for any text that's run as a formula, at any capacity and any width or none.
-- **Reading.** A text is read exactly if it fits the grammar in src/grammar.stet, with that grammar's
+Each rule holds for any text, at any capacity, and at any width or none.
+
+For a formula:
+- **Reading.** It's accepted exactly if it fits the grammar in src/grammar.stet, and gets that grammar's
   precedence and grouping.
-- **The answer** equals direct evaluation of the text, so a width never changes it. The program does the
-  formula's own operations, with operands in order, even for `+` and `*`. The machine faults only if
-  direct evaluation would, and otherwise answers or refuses for lack of room. A fault is that of the
-  first instruction to go wrong, with the right cycle and reason. A definition that the answer doesn't
-  use is never evaluated.
-- **Levels.** Each level takes exactly the row of values that the one before it left. The program has
-  one instruction for each distinct operation and named number that the answer needs, and a load for
-  each use of a plain number. The rest are copies and rotations.
+- **The answer** is the one that you'd get by working the formula out directly. The program does the
+  formula's own operations, with operands in order, even for `+` and `*`. If it fits in the queue, it
+  faults exactly if direct evaluation would. A definition that the answer doesn't use is never evaluated.
+- **Levels.** Each level takes exactly the row of values that the one before it left. Each value that the
+  answer needs is computed once, except that a plain number is loaded for each use. The other
+  instructions are copies and rotations.
+
+For your own program:
+- **Reading.** The instructions that run are those that you wrote, in order. The text is only unreadable
+  if it has no instructions, or has an item that isn't one. The first such item is the one that's refused.
+- **The answer,** or the number of values left, is the one that you'd get by running the instructions one
+  at a time.
+- **What it computes** is shown exactly if the program fits, never lacks an operand and leaves one value.
+  That formula has the program's own operations, with operands in order. Its value is the program's
+  answer, and it has none if the program faults.
+
+For both:
 - **Cycles.** Instructions issue together only if none needs another's result, and never more of them
   than the width. The next one waits only if it lacks an operand, or the cycle is full.
-- **Capacity.** No cycle leaves more values than the capacity. A formula is refused exactly if its
-  program would overflow at that width, with the least capacity that would run it there. That's also
-  the greatest length that's reported with an answer.
-- **The output** is the listing, then every completed cycle in order, then the totals if there's an
-  answer. Each has exactly the text in src/proofs/emulator.stet, for the program that ran, with the
-  names and bytes in the table above. Decoding those bytes gives back that program.
-- **Finishing.** Reading, compiling and loading always end, a run has no more cycles than
-  instructions, and none of them panics.
-- **Input and output.** A session runs only the line that it has just read, at the capacity and the width
-  that it was given, and never one of 4,095 bytes or more from a terminal. If the system reports that
-  output was lost, the exit code is 101.
+- **Faults.** A fault is that of the first instruction to go wrong, with the right cycle and reason.
+- **Capacity.** No cycle leaves more values than the capacity. A run is refused for lack of room exactly
+  if it would overflow, counting even the cycles after an arithmetic fault. The capacity that it needs
+  is exact, and is the greatest length that's reported with an answer.
+- **A width** never changes an answer, but it can change whether there's room to run.
+- **The output** is the listing, any `computes:` line, every completed cycle in order, and then the
+  totals if there's an answer. Each describes the program that ran, in exactly the layout that
+  src/proofs/emulator.stet gives. The names and bytes are those in the table above, and the bytes decode
+  to that program.
+- **Finishing.** Reading, compiling, loading and writing a `computes:` line always end, and a run has no
+  more cycles than instructions. None of them panics, unless memory runs out.
+- **Standard input.** Only the line that was just read is run, and never one that arrives from a
+  terminal with 4,095 bytes or more. That doesn't catch every cut line: one that's erased back to 4,000
+  bytes before you press Enter is run as if it were whole.
+- **Lost output.** If the system reports that standard output couldn't be written, as on a full disk, the
+  exit code is 101. A closed pipe just ends the command.
 
-These hold for any text that's run as a program, at any capacity and any width or none.
-- **Reading.** The instructions that run are those that the text spells, in order. A text is only
-  unreadable if it has no instructions, or for the first item that isn't one.
-- **The run.** The rules above on cycles, capacity, output and finishing hold, and so do those on input
-  and output. The answer, the first fault or the number of values left is the one that you'd get by
-  running the instructions one at a time.
-- **What it computes.** A formula is shown, between the listing and the cycles, exactly if the program
-  fits, never lacks an operand and leaves one value. Read by the grammar, it has the program's own
-  operations, with operands in order. Its value is the program's answer, and it has none if the program
-  faults. Writing it always ends, and never panics.
-
-The proofs stop at these points:
-- Options, prompts and the other exit codes are only tested. So is that a session skips no line but
-  a blank one.
-- They end at the reason for a refusal or a fault. The message that words it, with the capacity or the
-  position that it gives, is only tested. So are the hex digits that the standard library writes.
-- They count the operations in the parsed formula, where a repeated one is proved to appear once. That
-  each use of a name refers to the same load or operation, and not to an equal one, is only tested.
-- They don't limit the number of levels, copies or rotations. Those are only tested, on examples.
-- A shown formula's spaces and parentheses, which values get names, and the order of those names are
-  only tested. So is the time that a long program takes.
-- They don't cover running out of memory.
+These are only tested:
+- Reading the options, and passing them and the argument on to the run.
+- The prompts, the echo of each line, the other exit codes, and that only blank lines are skipped.
+- Every error message, with the capacity or the position that it gives, and the reason why a text
+  couldn't be read.
+- Which parts of a formula count as the same value. An operation that's repeated on the same values is
+  proved to be computed once, but not that each use of a name or a number is seen to be the same value.
+- How many levels, copies and rotations a formula gets, and how long a run takes.
+- The spaces and parentheses in a `computes:` line, which values get names there, and in what order.
+- The hex digits in a listing, which the standard library writes.
 
 The tests compare the parser with a separate reader, on every short text from a small alphabet and on
 long generated ones. They compare the command's whole output with a separate evaluator and machine, for
