@@ -674,3 +674,43 @@ test "the help describes the width" with scenarios {
     expect run_command("--help").stdout.contains("-w, --width N")
   })
 }
+
+// ## Line endings
+
+test "lines that end in CR alone get an answer each" with scenarios {
+  with_tool(() => {
+    first = run_command("10-2").stdout
+    second = run_command("'-3*4'").stdout
+    expect first.contains("\nanswer: 8\n") and second.contains("\nanswer: -12\n")
+    expect run_command("", input: "10-2\r-3*4\r")
+      == CommandResult { stdout: "formula: 10-2\n{first}\nformula: -3*4\n{second}\n" }
+  })
+}
+
+test "CR LF counts as one line ending, and CR alone as another" with scenarios {
+  with_tool(() => {
+    shown = ["1+1", "7/0", "2*3"].map(line => "formula: {line}\n{run_command(line).stdout}\n")
+    expect run_command("", input: "1+1\r\n\r7/0\r2*3\n") == CommandResult {
+      ..refusal("line 3: div faulted in cycle 2: division by zero"),
+      stdout: shown.join(""),
+    }
+  })
+}
+
+test "CR alone ends a program on standard input" with scenarios {
+  with_tool(() => {
+    shown = ["load 5, neg", "load 2, load 3, mul"].map(
+      line => "program: {line}\n{run_command("-p '{line}'").stdout}\n"
+    )
+    expect run_command("-p", input: "load 5, neg\rload 2, load 3, mul")
+      == CommandResult { stdout: shown.join("") }
+  })
+}
+
+test "in an argument, CR is a blank in a formula and a break in a program" with scenarios {
+  with_tool(() => {
+    expect run_command("'10-2\r-3*4'") == run_command("10-2-3*4")
+    result = run_command("-p 'load 7\rload 3\rsub'")
+    expect result == run_command("-p 'load 7, load 3, sub'") and result.exit_code == 0
+  })
+}
