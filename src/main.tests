@@ -714,3 +714,57 @@ test "in an argument, CR is a blank in a formula and a break in a program" with 
     expect result == run_command("-p 'load 7, load 3, sub'") and result.exit_code == 0
   })
 }
+
+table Ending | text: Str {
+  lf         | "\n"
+  cr_lf      | "\r\n"
+  cr         | "\r"
+}
+
+// Many of these still make a formula or a program if they're joined.
+table Line   | formula: Str | program: Str {
+  empty      | ""           | ""
+  blank      | " \t"        | " \t"
+  answered   | "10-2"       | "load 5, neg"
+  negative   | "-3*4"       | "load -3"
+  faulting   | "7/0"        | "load 7, load 0, div"
+  unfinished | "1+"         | "neg"
+}
+
+type Session = List<(Line, Ending)> where it.size <= 8
+
+// What a session should print, worked out by giving each of its lines as an argument.
+fn run_one_by_one(notation: Notation, options: Str, lines: [Str]) -> CommandResult {
+  var whole = CommandResult {}
+  for at, line in lines {
+    if line.is_blank() { continue }
+    alone = run_command("{options} '{line}'")
+    whole.exit_code = max(whole.exit_code, alone.exit_code)
+    whole.stdout += "{notation.name}: {line}\n{alone.stdout}\n"
+    whole.stderr += alone.stderr.replace("queue-machine: ", "queue-machine: line {at + 1}: ")
+  }
+
+  whole
+}
+
+test "each piped line is run by itself, under its own number, however it ends" (
+  notation: Notation,
+  session: Session,
+  has_last_ending: Bool,
+) with scenarios {
+  var lines = List<Str>(), input = ""
+  for at, (kind, ending) in session {
+    line = if notation is :program { kind.program } else { kind.formula }
+    lines.push(line)
+    input += line
+    if at == session.size - 1 and not has_last_ending { break }
+
+    // An LF right after a CR would be part of that ending.
+    input += if input.ends_with("\r") and ending is :lf { "\r\n" } else { ending.text }
+  }
+
+  options = if notation is :program { "-p" } else { "" }
+  with_tool(() => {
+    expect run_command(options, input: input) == run_one_by_one(notation, options, lines)
+  })
+}
