@@ -23,6 +23,7 @@
 9. No cycle issues more instructions than my width. One issues fewer only if the program has ended or the
    next instruction lacks an operand.
 10. Choosing a width never gives me a different answer.
+11. My piped lines get the same output whether they end in LF, CR LF or CR.
 
 ## Other rules
 - A refusal gives the exact capacity, whatever memory it takes to work that out.
@@ -42,6 +43,10 @@
 - A refusal comes with no listing. A fault comes after the listing and the cycles that were completed.
   If several operations would fault, the first in the program is reported, which may not be the leftmost.
 - On standard input, blank lines are skipped, and a line with no answer doesn't stop the later ones.
+- The answers to lines that end in CR alone wait for the next LF or the end of the input, and have no
+  prompts between them. Inside a formula that's an argument, a CR is a blank.
+- A terminal's 4,000 bytes are counted from the last LF, since a CR that it passes on doesn't empty its
+  buffer. Each line that ends past them is refused, however short it is.
 - Except at a terminal, only memory limits the size of a formula or a program.
 - A terminal's line that was cut, and then erased back to 4,000 bytes, is taken for a whole one.
 

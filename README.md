@@ -39,9 +39,9 @@ $ tmp/main --capacity 3 '(1 + 2) * (3 + 4)'
 queue-machine: this formula needs a queue capacity of 4, but --capacity is 3
 ```
 
-With no formula, `tmp/main` reads one from each line of standard input, until Ctrl-D. It exits with 1
-if any formula had no answer, with 2 for a wrong option or input that can't be read, and with 101 if
-any output was lost, as on a full disk.
+With no formula, `tmp/main` reads one from each line of standard input, until Ctrl-D. A line ends in LF,
+CR LF or CR. It exits with 1 if any formula had no answer, with 2 for a wrong option or input that can't
+be read, and with 101 if any output was lost, as on a full disk.
 
 A terminal silently cuts very long lines short, so one of over 4,000 bytes is refused there. Put such a
 formula in a file, and run `tmp/main < FILE`.
@@ -243,15 +243,16 @@ For both:
   to that program.
 - **Finishing.** Reading, compiling, loading and writing a `computes:` line always end, and a run has no
   more cycles than instructions. None of them panics, unless memory runs out.
-- **Standard input.** Only the line that was just read is run, and never one that arrives from a
-  terminal with 4,095 bytes or more. That doesn't catch every cut line: one that's erased back to 4,000
-  bytes before you press Enter is run as if it were whole.
+- **Standard input.** What's run is one whole line of what was just read, with no CR or LF in it, and
+  never one that arrives from a terminal with 4,095 bytes or more. That doesn't catch every cut line: one
+  that's erased back to 4,000 bytes before you press Enter is run as if it were whole.
 - **Lost output.** If the system reports that standard output couldn't be written, as on a full disk, the
   exit code is 101. A closed pipe just ends the command.
 
 These are only tested:
 - Reading the options, and passing them and the argument on to the run.
-- The prompts, the echo of each line, the other exit codes, and that only blank lines are skipped.
+- The prompts, the echo and the number of each line, the other exit codes, and that lines are run once
+  each, in order, with only blank ones skipped.
 - Every error message, with the capacity or the position that it gives, and the reason why a text
   couldn't be read.
 - Which parts of a formula count as the same value. An operation that's repeated on the same values is

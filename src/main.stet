@@ -73,15 +73,16 @@ fn run(options: Options) -> u8 {
 // Runs each line of standard input, and carries on past those with no answer. Returns the exit
 // code.
 fn run_session(notation: Notation, capacity: Capacity, width: Width?) -> u8 fails io.Error {
-  // What's run is the line that was just read, and never one that has filled a terminal's buffer of
-  // 4,095 bytes, since the rest of it may have been dropped.
+  // What's run is one whole line of what was just read, and never one that reaches the end of a
+  // terminal's buffer of 4,095 bytes, since the rest of it may have been dropped.
   claim before run_text(written_in, text, room, limit) {
-    last io.Reader.read_line returned some(line)
+    last io.Reader.read_line returned some(received)
+      and last line_at(received, start) returned line
       and text == line.utf8_lossy()
       and written_in == notation
       and room == capacity
       and limit == width
-      and (line.size < 4095 or Terminal.is_terminal(:input) returned false)
+      and (start + line.size < 4095 or Terminal.is_terminal(:input) returned false)
   }
 
   claim never uses emulator.emulate except [run_text]
@@ -92,31 +93,48 @@ fn run_session(notation: Notation, capacity: Capacity, width: Width?) -> u8 fail
   var input = io.stdin(), line_number = 0, exit_code: u8 = 0
   loop {
     if is_interactive { io.write_stdout("{notation.name}: ") }
-    line = input.read_line() else break
-    line_number += 1
-    if is_typed and line.size > max_typed_bytes {
-      exit_code = report(
-        no_answer_code,
-        "line {line_number}: a terminal may cut a line this long, so pipe it in from a file",
-      )
-      continue
-    }
 
-    text = line.utf8_lossy()
-    if text.is_blank() { continue }
-    if not is_interactive {
-      Console.print("{notation.name}: {printf.replace_control_chars(text.replace("\t", " "))}")
-    }
+    // This reads up to an LF, so it holds several lines if they end in CR alone.
+    received = input.read_line() else break
+    var start = 0
+    while start <= received.size {
+      line = line_at(received, start)
+      end = start + line.size
+      start = end + 1
+      line_number += 1
+      if is_typed and end > max_typed_bytes {
+        exit_code = report(
+          no_answer_code,
+          "line {line_number}: a terminal may cut a line this long, so pipe it in from a file",
+        )
+        continue
+      }
 
-    run_text(notation, text, capacity, width) catch e {
-      exit_code = report(no_answer_code, "line {line_number}: {e.message}")
-    }
+      text = line.utf8_lossy()
+      if text.is_blank() { continue }
+      if not is_interactive {
+        Console.print("{notation.name}: {printf.replace_control_chars(text.replace("\t", " "))}")
+      }
 
-    Console.print("")
+      run_text(notation, text, capacity, width) catch e {
+        exit_code = report(no_answer_code, "line {line_number}: {e.message}")
+      }
+
+      Console.print("")
+    }
   }
 
   if is_interactive { Console.print("") }
   exit_code
+}
+
+fn line_at(received: [u8], start: Size) -> [u8] {
+  proved require start <= received.size and (start == 0 or received[start - 1] == '\r')
+  proved require not received.has('\n')
+  claim not result.has('\r') and not result.has('\n')
+  claim received[start..] == result or received[start..].starts_with(result + ['\r'])
+
+  received[start..].cut('\r').0
 }
 
 type NoAnswer { message: Text }

@@ -46,3 +46,9 @@ check("erased after the cut", "+".join(["1"] * 3000) + "\x7f\x7f", None)
 # The cut may leave a shorter number, a shorter sum, a mistake or a blank line.
 for size in [10, 3999, 4000, 4001, *range(4093, 4104), 20000]:
     check(f"{size} bytes", "10+20+300".rjust(size), 330 if size <= 4000 else None)
+
+# Ctrl-V lets a CR through. That ends a line for the program, but doesn't empty the terminal's buffer.
+for size in [10, 3994, 3995, *range(4087, 4094), 20000]:
+    expected = (0, [3, 330, 4], []) if size <= 3994 else (1, [3, 4], [2])
+    actual = run(f"1 + 2\x16\r{'10+20+300'.rjust(size)}\n7-3\n", has_piped_output=False)
+    assert actual == expected, (size, actual)
