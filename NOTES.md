@@ -24,9 +24,11 @@
    next instruction lacks an operand.
 10. Choosing a width never gives me a different answer.
 11. My piped lines get the same output whether they end in LF, CR LF or CR.
+12. A refusal tells me the exact capacity, in memory that grows only in step with my formula, at any width.
 
 ## Other rules
-- A refusal gives the exact capacity, whatever memory it takes to work that out.
+- A refusal's time can grow with the square of the formula's length, as can the program and the memory
+  of a formula that fits.
 - A name has ASCII letters, digits and underscores, and doesn't start with a digit. It's defined once,
   before it's used, and only lasts for its own formula.
 - A name stands for its definition, so one that the answer doesn't use isn't computed, and can't fault.

@@ -39,6 +39,8 @@ $ tmp/main --capacity 3 '(1 + 2) * (3 + 4)'
 queue-machine: this formula needs a queue capacity of 4, but --capacity is 3
 ```
 
+A refusal's memory grows only in step with the formula's length, however long its program would be.
+
 With no formula, `tmp/main` reads one from each line of standard input, until Ctrl-D. A line ends in LF,
 CR LF or CR. It exits with 1 if any formula had no answer, with 2 for a wrong option or input that can't
 be read, and with 101 if any output was lost, as on a full disk.
@@ -219,6 +221,8 @@ For a formula:
 - **Levels.** Each level takes exactly the row of values that the one before it left. Each value that the
   answer needs is computed once, except that a plain number is loaded for each use. The other
   instructions are copies and rotations.
+- **A refusal** comes before the program's rotations are written out. Until then they're only counted,
+  and there are at most about two other instructions, and two levels, for each operation, name or number.
 
 For your own program:
 - **Reading.** The instructions that run are those that you wrote, in order. The text is only unreadable
@@ -258,6 +262,7 @@ These are only tested:
 - Which parts of a formula count as the same value. An operation that's repeated on the same values is
   proved to be computed once, but not that each use of a name or a number is seen to be the same value.
 - How many levels, copies and rotations a formula gets, and how long a run takes.
+- The memory that a refusal takes in all, which is measured on the built program.
 - The spaces and parentheses in a `computes:` line, which values get names there, and in what order.
 - The hex digits in a listing, which the standard library writes.
 

@@ -5,37 +5,43 @@
 // instruction to append each value of a row, and their operands, in order, are the row before.
 import ./formula { Expression, Formula, Node, NodeId, expression_of }
 import ./instruction { Instruction, leaves_one_value, outcome }
+import ./packed { PackedProgram }
 
 part proofs/compiler
 
 // The levels lie end to end in `instructions`.
-pub data Program { instructions: List<Instruction>, level_sizes: List<Size> }
+pub data Program { instructions: PackedProgram, level_sizes: List<Size> }
 
 pub fn compile(formula: Formula) -> Program {
   claim terminates
   claim never panics
 
   // The program gives the formula's value, and has no answer if the formula has none.
-  claim outcome(result.instructions, []) == formula.value()
+  claim outcome(result.instructions.items(), []) == formula.value()
 
   // It does the formula's own operations, each on its own operands and in their order. The value
   // alone would allow `3 + 7` for `7 + 3`, or any other fault for a formula that has one.
-  claim worked_out(result.instructions, []) == expression_of(formula.nodes, formula.root)
+  claim worked_out(result.instructions.items(), []) == expression_of(formula.nodes, formula.root)
 
   // Apart from copies and rotations, it has just the work that the answer needs, with none
   // repeated.
   claim every work: Instruction {
     if work is not :copy(_) | :rotate {
-      result.instructions.count_of(work) == times_needed(formula, work, use_counts_of(formula))
+      result.instructions.items().count_of(work)
+        == times_needed(formula, work, use_counts_of(formula))
     }
   }
 
   // The levels cover the program, and each takes exactly the row that the one before it left.
-  claim are_levels(result.instructions, result.level_sizes, 0)
-  claim leaves_one_value(result.instructions, 0)
+  claim are_levels(result.instructions.items(), result.level_sizes, 0)
+  claim leaves_one_value(result.instructions.items(), 0)
+
+  // However many rotations it has, what's stored is in step with the formula.
+  claim result.instructions.pieces.size <= 2 * formula.nodes.size + 1
+  claim result.level_sizes.size <= 2 * formula.nodes.size + 1
 
   var use_counts = count_uses(formula), operands = Row.new(formula.nodes.size)
-  var instructions = Deque<Instruction>(), level_sizes = Deque<Size>()
+  var instructions = PackedProgram.new(), level_sizes = Deque<Size>()
   var results: List<NodeId> = [formula.root]
   proof tally_at_start(formula)
   while not results.is_empty() {
@@ -45,6 +51,11 @@ pub fn compile(formula: Formula) -> Program {
 
     // The levels so far take `results` down to the answer.
     invariant are_levels(instructions.items(), level_sizes.items(), results.size)
+
+    // Each piece supplies a use, and so does each level, which ends any run of rotations.
+    invariant max(instructions.pieces.size, level_sizes.size) + use_counts.sum()
+      <= 2 * formula.nodes.size + 1
+    invariant instructions.first_rotations <= 1 << 48
 
     spec later_levels = instructions.items()
     spec uses_left = use_counts.sum()
@@ -69,6 +80,9 @@ pub fn compile(formula: Formula) -> Program {
         operands.ids.items(),
         results.size - at,
       )
+      invariant instructions.pieces.size + use_counts.sum() <= 2 * formula.nodes.size + 1
+      invariant instructions.first_rotations
+        <= results.size - at + if use_counts.sum() < uses_left { 0 } else { 1 << 48 }
 
       spec counts = use_counts
       instruction = instruction_for(formula, id, edit use_counts, edit operands)
@@ -101,7 +115,7 @@ pub fn compile(formula: Formula) -> Program {
   }
 
   proof tally_at_end(formula, use_counts)
-  Program { instructions: instructions.into_list(), level_sizes: level_sizes.into_list() }
+  Program { instructions, level_sizes: level_sizes.into_list() }
 }
 
 // The expression that a program leaves, if it's run on a queue of expressions in place of numbers.
@@ -210,6 +224,7 @@ fn instruction_for(
 fn count_uses(formula: Formula) -> List<Int> {
   claim never panics
   claim result == use_counts_of(formula)
+  claim result.sum() <= 2 * formula.nodes.size + 1
 
   var counts = List.filled(formula.nodes.size, 0)
   counts[formula.root] = 1
@@ -217,6 +232,8 @@ fn count_uses(formula: Formula) -> List<Int> {
     invariant every other in 0..counts.size {
       counts[other] == formula.uses_from(max(id, other + 1), other)
     }
+
+    invariant counts.sum() <= 2 * (counts.size - id) + 1
 
     if counts[id] == 0 { continue }
     match node {

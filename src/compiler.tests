@@ -2,13 +2,14 @@ import ./parser
 
 fn levels(text: Str) -> List<Text> {
   program = compile(parser.parse(text))
+  instructions = program.instructions.unpack()
   var lines = List<Text>(), start = 0
   for size in program.level_sizes {
-    lines.push(program.instructions[start..start + size].map(each => "{each}").join(", "))
+    lines.push(instructions[start..start + size].map(each => "{each}").join(", "))
     start += size
   }
 
-  expect start == program.instructions.size
+  expect start == instructions.size
   lines
 }
 
@@ -103,6 +104,7 @@ fn check_work(definitions: [Definition]) {
   answer = values[definitions.size]
   text += answer.text
   computed = compile(parser.parse(text)).instructions
+    .unpack()
     .filter(instruction => instruction is not :copy(_) | :rotate)
     .map(instruction => "{instruction}")
   expect (text, computed.sorted()) == (text, answer.work.values().sorted())

@@ -10,6 +10,7 @@ import ./issue { Width, peak_length }
 import ./machine {
   Cycle, Faulted, Finish, Machine, NoSingleAnswer, QueueTooSmall, is_first_fault, steps_of,
 }
+import ./packed
 
 part proofs/emulator
 
@@ -27,14 +28,18 @@ pub fn emulate(formula: Formula, capacity: Int, width: Width?)
   // A formula is refused exactly if its program would overflow, with the capacity that it needs.
   claim every compiler.compile(_) returned compiled {
     if fails QueueTooSmall(refusal) {
-      refusal.needed == peak_length(compiled.instructions, 0, width) and refusal.needed > capacity
+      refusal.needed == peak_length(compiled.instructions.items(), 0, width)
+        and refusal.needed > capacity
     } else {
-      peak_length(compiled.instructions, 0, width) <= capacity
+      peak_length(compiled.instructions.items(), 0, width) <= capacity
     }
   }
 
+  // It's refused before its rotations are written out.
+  claim if fails QueueTooSmall(_) { packed.PackedProgram.unpack never called }
+
   // The cycles that are printed are those of the compiled program, with none left out.
-  spec instructions = compiler.compile(formula).instructions
+  spec instructions = compiler.compile(formula).instructions.items()
   spec steps = steps_of(instructions, [], 1, width)
   claim before print_cycle(cycle) { steps.get(print_cycle.calls.size) == cycle.step() }
   claim print_cycle.calls.size == if fails QueueTooSmall(_) { 0 } else { steps.size }
@@ -70,7 +75,11 @@ pub fn emulate(formula: Formula, capacity: Int, width: Width?)
   claim never uses Console except [print_listing, print_cycle, print_summary]
 
   program = compiler.compile(formula)
-  code = encoding.encode(program.instructions)
+
+  // Unpacked, a program that doesn't fit could take all the memory that there is.
+  needed = program.instructions.capacity_needed(width)
+  if needed > capacity { fail QueueTooSmall { needed } }
+  code = encoding.encode(program.instructions.unpack())
   machine = Machine.load(code, capacity, width)
   print_listing(machine.program, program.level_sizes)
   finish = machine.run(cycle => print_cycle(cycle))

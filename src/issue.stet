@@ -60,6 +60,56 @@ pub fn capacity_needed(program: [Instruction], width: Width?) -> Size {
   }
 }
 
+// Works out the same need from one instruction at a time, for a program that's too long to hold.
+pub type Gauge {
+  width: Width?,
+  ready: Size = 0,     // The values from earlier cycles that this one hasn't taken.
+  issued: Size = 0,    // This cycle's instructions so far, each of which has appended a value.
+  greatest: Size = 0,  // The greatest length that an earlier cycle left.
+}
+  claim @ready + @issued <= 1 << 56
+  claim if @width is some(most) { @issued <= most }
+
+pub spec fn Gauge.length(self) -> Int { @ready + @issued }
+
+// The need of the whole program, if `rest` is what's still to come.
+pub spec fn Gauge.need_with(self, rest: [Instruction]) -> Int {
+  ready = ready_count(rest, @ready)
+  size = if @width is some(most) { min(ready, most - @issued) } else { ready }
+  max(@greatest, peak_length(rest[size..], @length() - taken_by(rest[..size]) + size, @width))
+}
+
+pub fn Gauge.new(width: Width?) -> Gauge {
+  claim result.length() == 0
+  claim every program: [Instruction] { result.need_with(program) == peak_length(program, 0, width) }
+
+  Gauge { width }
+}
+
+// `rest` is what comes after the instruction.
+pub fn Gauge.issue(edit self, instruction: Instruction, rest: ProofOnly<[Instruction]>) {
+  proved require instruction.needs() <= @length() and @length() - instruction.takes() < 1 << 56
+  claim never panics
+  claim @length() == (old self).length() - instruction.takes() + 1
+  claim @need_with(rest) == (old self).need_with([instruction] + rest)
+
+  if @width == @issued or not instruction.has_operands(@ready) {
+    @ready += @issued
+    @issued = 0
+    @greatest = max(@greatest, @ready)
+  }
+
+  @ready -= instruction.takes()
+  @issued += 1
+}
+
+// The need of a program that ends here.
+pub fn Gauge.need(self) -> Size {
+  claim result == @need_with([])
+
+  max(@greatest, @ready + @issued)
+}
+
 pub spec fn group_size(program: [Instruction], queued: Int, width: Width?) -> Int {
   claim 0 <= result <= program.size
 

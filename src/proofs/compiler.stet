@@ -251,6 +251,7 @@ proof fn times_after_use(formula: Formula, work: Instruction, counts: [Int], id:
 proof fn tally_at_end(formula: Formula, counts: [Int]) {
   require is_tally(formula, counts, [])
   claim every count in counts { count == 0 }
+  claim every work: Instruction { times_needed(formula, work, counts) == 0 }
 
   nothing_pending(formula, counts, [], 0)
 }

@@ -1,0 +1,100 @@
+// A program that keeps each run of rotations as a count.
+//
+// A value that waits rotates once in each level, so a formula of n operations can have about n * n
+// rotations. It only has about n other instructions, so in this form its program is always small.
+import ./instruction { Instruction, leaves_one_value }
+import ./issue { Gauge, Width, peak_length }
+
+// An instruction, and how many rotations follow it.
+pub data Piece { instruction: Instruction, rotations: Size }
+
+pub type PackedProgram {
+  pub readonly first_rotations: Size = 0,
+  pub readonly pieces: Deque<Piece> = Deque(),
+}
+
+pub fn PackedProgram.new() -> PackedProgram { PackedProgram {} }
+
+// The instructions that it stands for.
+pub spec fn PackedProgram.items(self) -> [Instruction] {
+  rotations(@first_rotations) + items_of(@pieces.items())
+}
+
+spec fn items_of(pieces: [Piece]) -> [Instruction] {
+  first = pieces.first() else return []
+  [first.instruction] + rotations(first.rotations) + items_of(pieces[1..])
+}
+
+spec fn rotations(count: Int) -> [Instruction] {
+  claim result.size == max(count, 0) and every instruction in result { instruction is :rotate }
+
+  if count <= 0 { [] } else { [Instruction.rotate] + rotations(count - 1) }
+}
+
+pub fn PackedProgram.push_front(edit self, instruction: Instruction) {
+  proved require @first_rotations < 1 << 56
+  claim @items() == [instruction] + (old self).items()
+  claim if instruction is :rotate {
+    @first_rotations == old @first_rotations + 1 and @pieces.size == old @pieces.size
+  } else {
+    @first_rotations == 0 and @pieces.size == old @pieces.size + 1
+  }
+
+  if instruction is :rotate {
+    @first_rotations += 1
+  } else {
+    @pieces.push_front(Piece { instruction, rotations: @first_rotations })
+    @first_rotations = 0
+  }
+}
+
+pub fn PackedProgram.capacity_needed(self, width: Width?) -> Size {
+  proved require leaves_one_value(@items(), 0)
+  claim never allocates
+  claim never panics
+  claim result == peak_length(@items(), 0, width)
+
+  // Nothing can rotate before the first load, so `first_rotations` is 0.
+  var gauge = Gauge.new(width)
+  for at, piece in @pieces {
+    invariant gauge.length() <= at
+    invariant is_partway(gauge, items_of(@pieces.items()[at..]), peak_length(@items(), 0, width))
+
+    spec later = items_of(@pieces.items()[at + 1..])
+    spec rest = rotations(piece.rotations) + later
+    prove items_of(@pieces.items()[at..]) == [piece.instruction] + rest
+    gauge.issue(piece.instruction, proof_only(rest))
+    prove is_partway(gauge, rest, peak_length(@items(), 0, width))
+    for done in 0..piece.rotations {
+      invariant gauge.length() <= at + 1
+      invariant is_partway(
+        gauge,
+        rotations(piece.rotations - done) + later,
+        peak_length(@items(), 0, width),
+      )
+
+      gauge.issue(:rotate, proof_only(rotations(piece.rotations - done - 1) + later))
+    }
+  }
+
+  gauge.need()
+}
+
+// Whether `rest` can run from where the gauge is, and would bring it to this need.
+spec fn is_partway(gauge: Gauge, rest: [Instruction], need: Int) -> Bool {
+  leaves_one_value(rest, gauge.length()) and gauge.need_with(rest) == need
+}
+
+pub fn PackedProgram.unpack(take self) -> List<Instruction> {
+  claim result == (old self).items()
+
+  var program = List.filled(@first_rotations, Instruction.rotate)
+  for at, piece in @pieces {
+    invariant program + items_of(@pieces.items()[at..]) == @items()
+
+    program.push(piece.instruction)
+    program.grow_by(piece.rotations, :rotate)
+  }
+
+  program
+}
