@@ -768,3 +768,56 @@ test "each piped line is run by itself, under its own number, however it ends" (
     expect run_command(options, input: input) == run_one_by_one(notation, options, lines)
   })
 }
+
+// ## Mistyped options
+
+fn unknown(option: Str) -> CommandResult {
+  CommandResult { exit_code: 2, stderr: "queue-machine: unknown option {option} (see --help)\n" }
+}
+
+test "a mistyped option is named, and nothing is run" with scenarios {
+  with_tool(() => {
+    for option in ["--widht=2", "--progam", "--version", "-W2", "-x + 1", "-widht", "--help=1"] {
+      expect run_command("'{option}'", input: "1 + 2\n") == unknown(option)
+    }
+
+    expect run_command("--widht 2 1+2") == unknown("--widht")
+    expect run_command("1+2 --capcity 3") == unknown("--capcity")
+  })
+}
+
+test "dashes with no letter after them start a formula, and so does anything after --"
+    with scenarios {
+  with_tool(() => {
+    for (arguments, answer) in [("-5", -5), ("--5", 5), ("'-(1)'", -1), ("-- --5", 5)] {
+      expect run_command(arguments).stdout.contains("\nanswer: {answer}\n")
+    }
+
+    expect run_command("-- '-x + 1'") == refusal("column 2: x isn't defined")
+    expect run_command("'- x'") == refusal("column 3: x isn't defined")
+    expect run_command("---x") == refusal("column 4: x isn't defined")
+    expect run_command("-_x") == refusal("column 2: _x isn't defined")
+    expect run_command("-é") == refusal("column 2: expected a number, a name or (")
+  })
+}
+
+test "a known option that's wrongly written gets advice of its own" with scenarios {
+  joined = "could be that option or an operand. "
+    + "Put a space before the option's value, or -- before the operand"
+  cases: List<(Text, Text)> = [
+    ("-w2", "an argument that starts with -w {joined}"),
+    ("-c2", "an argument that starts with -c {joined}"),
+    ("-pw2", "an argument that starts with -pw {joined}"),
+    ("-width", "--width needs two dashes (or write each letter as a separate option)"),
+    ("--width", "--width needs a value after it: N"),
+    ("--width=x", "--width has to be an integer"),
+    ("-w x", "--width has to be an integer"),
+    ("--program=1", "--program doesn't take a value"),
+  ]
+  with_tool(() => {
+    for (arguments, message) in cases {
+      expect run_command("1+2 {arguments}")
+        == CommandResult { exit_code: 2, stderr: "queue-machine: {message} (see --help)\n" }
+    }
+  })
+}
