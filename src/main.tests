@@ -821,3 +821,43 @@ test "a known option that's wrongly written gets advice of its own" with scenari
     }
   })
 }
+
+const letters = "pcwhabdefgijklmnoqrstuvxyzABCDEFGHIJKLMNOPQRSTUVWXYZ"
+const tails: List<Text> = ["", "2", "=2", "idht", "idht=2", " + 1", "-b", "h", "é\"\\"]
+
+// All that those can spell which is a known option, even if it's wrongly written.
+const known_spellings: List<Text> = ["-p", "-c", "-w", "-h", "-c2", "-w2", "-c=2", "-w=2"]
+
+// What else may be on the command line, right or wrong.
+const other_arguments: List<Text> = [
+  "1+2", "-5", "--5", "-p", "-c 3", "-pw 2", "--width=2", "-w 0", "-w", "-w2", "--help", "--",
+]
+
+type Argument = dashed(has_two_dashes: Bool, letter: u8, tail: u8) | other(u8)
+type Arguments = List<Argument> where it.size <= 5
+
+test "the first unknown option before any -- is named as it was typed, wherever it stands" (
+  arguments: Arguments,
+) with scenarios {
+  var words = List<Text>(), unknowns = List<Text>()
+  for argument in arguments {
+    match argument {
+      :other(at) => words.push(other_arguments[at % other_arguments.size])
+      :dashed(has_two_dashes, letter, tail) => {
+        dashes = if has_two_dashes { "--" } else { "-" }
+        typed = "{dashes}{Char(letters[letter % letters.size])}{tails[tail % tails.size]}"
+        if not words.has("--") and not known_spellings.has(typed) { unknowns.push(typed) }
+        words.push("'{typed}'")
+      }
+    }
+  }
+
+  with_tool(() => {
+    result = run_command(words.join(" "), input: "1 + 2\n")
+    if unknowns.first() is some(first) {
+      expect result == unknown(first)
+    } else {
+      expect not result.stderr.contains("unknown option")
+    }
+  })
+}
