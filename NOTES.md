@@ -25,6 +25,7 @@
 10. Choosing a width never gives me a different answer.
 11. My piped lines get the same output whether they end in LF, CR LF or CR.
 12. A refusal tells me the exact capacity, in memory that grows only in step with my formula, at any width.
+13. A mistyped option never runs as a formula, and no valid formula is refused as a mistyped option.
 
 ## Other rules
 - A refusal's time can grow with the square of the formula's length, as can the program and the memory
@@ -42,6 +43,10 @@
 - Without `--width`, any number of instructions may issue in a cycle. Each takes one cycle.
 - A width is written as a capacity is: it fits in 64 bits, `-w2` needs its space, and if it's given
   twice the last one counts.
+- An unknown option is reported ahead of anything else on the command line, even `--help` or a bad value,
+  and even where an option's value should be.
+- A known option with a number joined to it (`-w2`, `-w-1`) or one dash too few (`-width`) gets advice on
+  how to write it. With anything else joined to its letter (`-widht`, `-ph`), it's an unknown option.
 - A refusal comes with no listing. A fault comes after the listing and the cycles that were completed.
   If several operations would fault, the first in the program is reported, which may not be the leftmost.
 - On standard input, blank lines are skipped, and a line with no answer doesn't stop the later ones.

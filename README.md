@@ -45,6 +45,10 @@ With no formula, `tmp/main` reads one from each line of standard input, until Ct
 CR LF or CR. It exits with 1 if any formula had no answer, with 2 for a wrong option or input that can't
 be read, and with 101 if any output was lost, as on a full disk.
 
+An argument that starts with one or two dashes and then an ASCII letter is always taken as an option,
+unless it comes after `--`. If it isn't a known one, it's named and nothing is run. `-5`, `--5` and `-(1)`
+are formulas.
+
 A terminal silently cuts very long lines short, so one of over 4,000 bytes is refused there. Put such a
 formula in a file, and run `tmp/main < FILE`.
 
@@ -250,11 +254,13 @@ For both:
 - **Standard input.** What's run is one whole line of what was just read, with no CR or LF in it, and
   never one that arrives from a terminal with 4,095 bytes or more. That doesn't catch every cut line: one
   that's erased back to 4,000 bytes before you press Enter is run as if it were whole.
+- **Options.** No text that starts with one or two dashes and then an ASCII letter is a valid formula or
+  program.
 - **Lost output.** If the system reports that standard output couldn't be written, as on a full disk, the
   exit code is 101. A closed pipe just ends the command.
 
 These are only tested:
-- Reading the options, and passing them and the argument on to the run.
+- Reading the options, finding an unknown one, and passing them and the argument on to the run.
 - The prompts, the echo and the number of each line, the other exit codes, and that lines are run once
   each, in order, with only blank ones skipped.
 - Every error message, with the capacity or the position that it gives, and the reason why a text

@@ -12,6 +12,7 @@ import ./machine { Faulted, NoSingleAnswer, QueueTooSmall }
 import ./parser
 
 const no_answer_code: u8 = 1
+const wrong_option_code: u8 = 2
 const io_error_code: u8 = 2
 const lost_output_code: u8 = 101  // It's the code that Stet itself gives lost output.
 
@@ -46,6 +47,10 @@ fn main() -> u8 {
   claim after Console.print(_) returned _ { Stdout.flush called }
   claim if Stdout.flush returned :failed(_) { result == lost_output_code }
 
+  if first_unknown_option() is some(typed) {
+    return report(wrong_option_code, "unknown option {typed} (see --help)")
+  }
+
   options = cli.read<Options>("queue-machine") catch e { return cli.report(e) }
   exit_code = run(options)
 
@@ -55,6 +60,44 @@ fn main() -> u8 {
   }
 
   exit_code
+}
+
+// A formula may start with a dash, so `cli.read` would take an unknown option for one.
+fn first_unknown_option() -> Text? {
+  for argument in Env.args() {
+    if argument == "--" { break }
+    if starts_like_option(argument) and not is_known_option(argument) { return copy Str(argument) }
+  }
+
+  none
+}
+
+fn starts_like_option(argument: [u8]) -> Bool {
+  // No valid formula or program is ever taken for an option.
+  claim if result { grammar.meaning_of(argument) is none }
+  claim if result { assembler.assemble(argument) fails _ }
+
+  match argument {
+    ['-', '-', first, ..] | ['-', first, ..] => first.is_letter()
+    else => false
+  }
+}
+
+// One that's wrongly written, such as `-w2` or `-width`, counts too, since `cli.read` has advice
+// for it.
+fn is_known_option(argument: Str) -> Bool {
+  alone = cli.parse<Options>("queue-machine", [argument]) catch e {
+    return match e.reason {
+      :unknown_option => false
+
+      // That's the reason for `-widht` as well as `-w2`.
+      :ambiguous =>
+        argument.trim_prefix(e.name).trim_chars(ascii_set("=+-")).get(0) is some('0'..='9')
+      else => true
+    }
+  }
+
+  alone.text is none
 }
 
 fn run(options: Options) -> u8 {

@@ -777,7 +777,9 @@ fn unknown(option: Str) -> CommandResult {
 
 test "a mistyped option is named, and nothing is run" with scenarios {
   with_tool(() => {
-    for option in ["--widht=2", "--progam", "--version", "-W2", "-x + 1", "-widht", "--help=1"] {
+    for option in [
+      "--widht=2", "--progam", "--version", "-W2", "-x + 1", "-widht", "-p=1", "--help=1",
+    ] {
       expect run_command("'{option}'", input: "1 + 2\n") == unknown(option)
     }
 
@@ -807,6 +809,7 @@ test "a known option that's wrongly written gets advice of its own" with scenari
   cases: List<(Text, Text)> = [
     ("-w2", "an argument that starts with -w {joined}"),
     ("-c2", "an argument that starts with -c {joined}"),
+    ("-w-1", "an argument that starts with -w {joined}"),
     ("-pw2", "an argument that starts with -pw {joined}"),
     ("-width", "--width needs two dashes (or write each letter as a separate option)"),
     ("--width", "--width needs a value after it: N"),
