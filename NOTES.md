@@ -55,7 +55,6 @@
 - A terminal's 4,000 bytes are counted from the last LF, since a CR that it passes on doesn't empty its
   buffer. Each line that ends past them is refused, however short it is.
 - Except at a terminal, only memory limits the size of a formula or a program.
-- A terminal's line that was cut, and then erased back to 4,000 bytes, is taken for a whole one.
 
 For a student's own program:
 - Instructions are in lower case, with a space or a tab before any number. A number may have a `+` or

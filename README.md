@@ -50,7 +50,9 @@ unless it comes after `--`. If it isn't a known one, it's named and nothing is r
 are formulas.
 
 A terminal silently cuts very long lines short, so one of over 4,000 bytes is refused there. Put such a
-formula in a file, and run `tmp/main < FILE`.
+formula in a file, and run `tmp/main < FILE`. A cut line isn't caught if it comes through another
+program, as in `tee log | tmp/main`, or if it's erased back to 4,000 bytes. What's left of it is then run
+as if it were whole, and may give a wrong answer.
 
 ## Formulas
 A formula has signed 64-bit integers, `+ - * / %`, minus signs and parentheses, with the usual
