@@ -74,6 +74,11 @@ A stack machine walks a formula's tree one branch at a time. This one reads it o
 deepest first, so each level's results are queued in the order that the next level wants them. A value
 that's used twice is copied, and one that's needed later rotates to the back in each level between.
 
+A repeated operation is computed once, and waits in the queue until its last use. So repeats can raise
+the capacity that's needed. `1*1+2*2+3*3+4*4+5*5+6*6` needs 4, but `1*1+2*2+3*3+1*1+2*2+3*3` needs 5,
+since its first three products wait for their second use. A sum of 15 squares that's written twice needs
+18, and is refused by default.
+
 A cycle issues instructions in order, and stops before the first whose operands weren't all queued
 when the cycle began. So it may reach into the next level. Its instructions all take their operands
 before any of them appends its result.

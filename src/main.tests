@@ -48,6 +48,18 @@ test "a formula that would overflow is refused with a capacity that works" with 
   })
 }
 
+test "repeats wait in the queue, and so raise the capacity that's needed" with scenarios {
+  squares = List.filled_by(30, i => "{i + 1}*{i + 1}")
+  half = squares[..15].join("+")
+  with_tool(() => {
+    expect run_command("'1*1+2*2+3*3+4*4+5*5+6*6'").stdout.ends_with("length: 4 of 16\n")
+    expect run_command("'1*1+2*2+3*3+1*1+2*2+3*3'").stdout.ends_with("length: 5 of 16\n")
+    expect run_command("'{squares.join("+")}'").stdout.ends_with("length: 4 of 16\n")
+    expect run_command("'{half}+{half}'")
+      == refusal("this formula needs a queue capacity of 18, but --capacity is 16")
+  })
+}
+
 test "a fault stops the output after the last whole cycle" with scenarios {
   with_tool(() => {
     result = run_command("'1 / (2 - 2)'")
