@@ -1,11 +1,7 @@
 # Notes
 
 ## Open questions
-- Should a width be able to change whether a formula fits? The ticket says that a width only changes how
-  the run is divided into cycles. But the queue is measured after each cycle, so its greatest length can
-  rise or fall: `x = 7 - 3; x * (x + 1)` needs 2 with no width and 3 at width 1, and `(1 + 2) * (3 + 4)`
-  needs 4 with no width and 3 at width 3. Rule 4 has to hold, so the need is worked out at the chosen
-  width, and the first of those is refused with `-c 2 -w 1`, though it runs with `-c 2`.
+None.
 
 ## Rules that must always hold
 1. The answer is the one that I'd get by working the formula out directly. `7 - 3` is never `3 - 7`.
