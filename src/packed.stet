@@ -57,16 +57,12 @@ pub fn PackedProgram.capacity_needed(self, width: Width?) -> Size {
   // Nothing can rotate before the first load, so `first_rotations` is 0.
   var gauge = Gauge.new(width)
   for at, piece in @pieces {
-    invariant gauge.length() <= at
     invariant is_partway(gauge, items_of(@pieces.items()[at..]), peak_length(@items(), 0, width))
 
     spec later = items_of(@pieces.items()[at + 1..])
     spec rest = rotations(piece.rotations) + later
-    prove items_of(@pieces.items()[at..]) == [piece.instruction] + rest
     gauge.issue(piece.instruction, proof_only(rest))
-    prove is_partway(gauge, rest, peak_length(@items(), 0, width))
     for done in 0..piece.rotations {
-      invariant gauge.length() <= at + 1
       invariant is_partway(
         gauge,
         rotations(piece.rotations - done) + later,
