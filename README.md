@@ -232,8 +232,8 @@ For a formula:
 - **Levels.** Each level takes exactly the row of values that the one before it left. Each value that the
   answer needs is computed once, except that a plain number is loaded for each use. The other
   instructions are copies and rotations.
-- **A refusal** comes before the program's rotations are written out. Until then they're only counted,
-  and there are at most about two other instructions, and two levels, for each operation, name or number.
+- **A refusal** comes before the program's rotations are written out. Until then they're only counted. If
+  the formula was read as n values, there are at most 2n + 1 other instructions, and as many levels.
 
 For your own program:
 - **Reading.** The instructions that run are those that you wrote, in order. The text is only unreadable
