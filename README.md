@@ -261,13 +261,12 @@ For both:
 - **Standard input.** What's run is one whole line of what was just read, with no CR or LF in it, and
   never one that arrives from a terminal with 4,095 bytes or more. That doesn't catch every cut line: one
   that's erased back to 4,000 bytes before you press Enter is run as if it were whole.
-- **Options.** No text that starts with one or two dashes and then an ASCII letter is a valid formula or
-  program.
+- **Options.** An argument that's picked out as an unknown option is never a valid formula or program.
 - **Lost output.** If the system reports that standard output couldn't be written, as on a full disk, the
   exit code is 101. A closed pipe just ends the command.
 
 These are only tested:
-- Reading the options, finding an unknown one, and passing them and the argument on to the run.
+- Reading the options, that no unknown one is missed, and passing them and the argument on to the run.
 - The prompts, the echo and the number of each line, the other exit codes, and that lines are run once
   each, in order, with only blank ones skipped.
 - Every error message, with the capacity or the position that it gives, and the reason why a text

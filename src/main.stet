@@ -64,6 +64,10 @@ fn main() -> u8 {
 
 // A formula may start with a dash, so `cli.read` would take an unknown option for one.
 fn first_unknown_option() -> Text? {
+  // No valid formula or program is ever refused as an option.
+  claim if result is some(typed) { grammar.meaning_of(typed) is none }
+  claim if result is some(typed) { assembler.assemble(typed) fails _ }
+
   for argument in Env.args() {
     if argument == "--" { break }
     if starts_like_option(argument) and not is_known_option(argument) { return copy Str(argument) }
@@ -73,7 +77,6 @@ fn first_unknown_option() -> Text? {
 }
 
 fn starts_like_option(argument: [u8]) -> Bool {
-  // No valid formula or program is ever taken for an option.
   claim if result { grammar.meaning_of(argument) is none }
   claim if result { assembler.assemble(argument) fails _ }
 
