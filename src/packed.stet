@@ -85,6 +85,7 @@ pub fn PackedProgram.unpack(take self) -> List<Instruction> {
   claim result == (old self).items()
 
   var program = List.filled(@first_rotations, Instruction.rotate)
+  program.reserve(@pieces.size)
   for at, piece in @pieces {
     invariant program + items_of(@pieces.items()[at..]) == @items()
 
