@@ -40,6 +40,42 @@ test "the output has the code, the queue after each cycle and the totals" with s
   })
 }
 
+test "a value that's needed later rotates through each level between" with scenarios {
+  stdout = """
+    level  address  instruction   bytes
+        1  0000     load 5        01 05
+        2  0002     copy 0        02 00
+           0004     load 1        01 01
+           0006     rotate        03
+        3  0007     add           10
+           0008     load 2        01 02
+           000a     rotate        03
+        4  000b     mul           12
+           000c     rotate        03
+        5  000d     sub           11
+
+    cycle 1  load 5
+      queue  [5]
+    cycle 2  copy 0, load 1, rotate
+      queue  [5, 1, 5]
+    cycle 3  add, load 2, rotate
+      queue  [6, 2, 5]
+    cycle 4  mul, rotate
+      queue  [12, 5]
+    cycle 5  sub
+      queue  [7]
+
+    answer: 7
+    code size: 14 bytes, 10 instructions
+    cycles: 5
+    greatest queue length: 3 of 16
+
+    """
+  with_tool(() => {
+    expect run_command("'x = 5; (x + 1) * 2 - x'") == CommandResult { stdout }
+  })
+}
+
 test "a formula that would overflow is refused with a capacity that works" with scenarios {
   with_tool(() => {
     expect run_command("-c 3 '(1 + 2) * (3 + 4)'")
@@ -70,10 +106,30 @@ test "a fault stops the output after the last whole cycle" with scenarios {
   })
 }
 
+test "a long instruction pushes its bytes along, and a quotient can overflow" with scenarios {
+  stdout = """
+    level  address  instruction   bytes
+        1  0000     load -9223372036854775808  01 80 80 80 80 80 80 80 80 80 7f
+           000b     load -1       01 7f
+        2  000d     div           13
+
+    cycle 1  load -9223372036854775808, load -1
+      queue  [-9223372036854775808, -1]
+
+    """
+  with_tool(() => {
+    expect run_command("'-9223372036854775808 / -1'") == CommandResult {
+      ..refusal("div faulted in cycle 2: a result doesn't fit in 64 bits"),
+      stdout,
+    }
+  })
+}
+
 test "a mistake in a formula is reported with its position" with scenarios {
   with_tool(() => {
     expect run_command("'1 + y'") == refusal("column 5: y isn't defined")
     expect run_command("'x = 1;\ny'") == refusal("line 2: column 1: y isn't defined")
+    expect run_command("'x = 1;\nx + y'") == refusal("line 2: column 5: y isn't defined")
   })
 }
 
@@ -118,6 +174,36 @@ test "the capacity applies to each line, and a refusal or a fault stops only its
         queue-machine: line 2: div faulted in cycle 2: division by zero
 
         """,
+    }
+  })
+}
+
+test "a refused line gets just its echo, and an unused definition can't fault" with scenarios {
+  stdout = """
+    formula: 1*2+3*4
+
+    formula: bad = 1 / 0; -7 % 2
+    level  address  instruction   bytes
+        1  0000     load -7       01 79
+           0002     load 2        01 02
+        2  0004     rem           14
+
+    cycle 1  load -7, load 2
+      queue  [-7, 2]
+    cycle 2  rem
+      queue  [-1]
+
+    answer: -1
+    code size: 5 bytes, 3 instructions
+    cycles: 2
+    greatest queue length: 2 of 2
+
+
+    """
+  with_tool(() => {
+    expect run_command("-c 2", input: "1*2+3*4\n \nbad = 1 / 0;\t-7 % 2\n") == CommandResult {
+      ..refusal("line 1: this formula needs a queue capacity of 4, but --capacity is 2"),
+      stdout,
     }
   })
 }
@@ -658,10 +744,35 @@ test "a formula that only fits on the wider machine is refused with what it need
 
 test "a formula that only fits on the narrower machine runs there" with scenarios {
   formula = "'(1 + 2) * (3 + 4)'"
+  stdout = """
+    level  address  instruction   bytes
+        1  0000     load 1        01 01
+           0002     load 2        01 02
+           0004     load 3        01 03
+           0006     load 4        01 04
+        2  0008     add           10
+           0009     add           10
+        3  000a     mul           12
+
+    cycle 1  load 1, load 2, load 3
+      queue  [1, 2, 3]
+    cycle 2  load 4, add
+      queue  [3, 4, 3]
+    cycle 3  add
+      queue  [3, 7]
+    cycle 4  mul
+      queue  [21]
+
+    answer: 21
+    code size: 11 bytes, 7 instructions
+    cycles: 4 at width 3
+    greatest queue length: 3 of 3
+
+    """
   with_tool(() => {
     expect run_command("-c 3 {formula}")
       == refusal("this formula needs a queue capacity of 4, but --capacity is 3")
-    expect run_command("-c 3 -w 3 {formula}").stdout.ends_with("length: 3 of 3\n")
+    expect run_command("-c 3 -w 3 {formula}") == CommandResult { stdout }
   })
 }
 
@@ -797,6 +908,7 @@ test "a mistyped option is named, and nothing is run" with scenarios {
 
     expect run_command("--widht 2 1+2") == unknown("--widht")
     expect run_command("1+2 --capcity 3") == unknown("--capcity")
+    expect run_command("--help -widht") == unknown("-widht")
   })
 }
 
@@ -834,6 +946,8 @@ test "a known option that's wrongly written gets advice of its own" with scenari
       expect run_command("1+2 {arguments}")
         == CommandResult { exit_code: 2, stderr: "queue-machine: {message} (see --help)\n" }
     }
+
+    expect run_command("-w2 1+2") == run_command("1+2 -w2")
   })
 }
 
