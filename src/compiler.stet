@@ -3,8 +3,8 @@
 // A level takes the whole row of values that the level before it left in the queue, and leaves a
 // new row. The compiler works backward from the last row, which is just the answer. It picks an
 // instruction to append each value of a row, and their operands, in order, are the row before.
-import ./formula { Expression, Formula, Node, NodeId, expression_of }
-import ./instruction { Instruction, leaves_one_value, outcome }
+import ./formula { Formula, Node, NodeId, expression_of, expressions_of }
+import ./instruction { Instruction, leaves_one_value, outcome, worked_out }
 import ./packed { PackedProgram }
 
 part proofs/compiler
@@ -116,20 +116,6 @@ pub fn compile(formula: Formula) -> Program {
 
   proof tally_at_end(formula, use_counts)
   Program { instructions, level_sizes: level_sizes.into_list() }
-}
-
-// The expression that a program leaves, if it's run on a queue of expressions in place of numbers.
-pub spec fn worked_out(program: [Instruction], queue: [Expression]) -> Expression? {
-  first = program.first() else return if queue.size == 1 { queue[0] } else { none }
-  appended: Expression = match first {
-    :load(number) => :number(number)
-    :copy(place) => try queue.get(place)
-    :rotate => try queue.get(0)
-    :negate => :negate(try queue.get(0))
-    :binary(operator) => :binary(operator, try queue.get(0), try queue.get(1))
-  }
-
-  worked_out(program[1..], queue[first.takes()..] + [appended])
 }
 
 // Whether these are the sizes of levels that take a row of `queued` values down to the answer.

@@ -2,10 +2,11 @@
 //
 // What's left to write waits in a list and not on the call stack, so there's no limit on nesting.
 import ./arithmetic { Operator }
-import ./compiler { worked_out }
-import ./formula { Expression, Node, NodeId, adding_keeps_expressions, expression_of }
+import ./formula {
+  Expression, Node, NodeId, adding_keeps_expressions, expression_of, expressions_of,
+}
 import ./grammar { Reading, Scope, after }
-import ./instruction { Instruction, leaves_one_value, outcome }
+import ./instruction { Instruction, leaves_one_value, outcome, worked_out }
 
 part proofs/decompiler, proofs/reading_back
 

@@ -5,7 +5,7 @@ import ./decompiler
 import ./encoding { bytes_of }
 import ./formula { Formula }
 import ./grammar
-import ./instruction { Instruction, leaves_one_value, outcome, queue_after, text_of }
+import ./instruction { Instruction, leaves_one_value, outcome, queue_after, text_of, worked_out }
 import ./issue { Width, peak_length }
 import ./machine {
   Cycle, Faulted, Finish, Machine, NoSingleAnswer, QueueTooSmall, is_first_fault, steps_of,
@@ -107,7 +107,7 @@ pub fn emulate_program(instructions: [Instruction], capacity: Int, width: Width?
   claim print_formula.calls.size == if fits and leaves_one_value(instructions, 0) { 1 } else { 0 }
   claim before print_formula(text) {
     grammar.meaning_of(text) is some(expression)
-      and compiler.worked_out(instructions, []) == expression
+      and worked_out(instructions, []) == expression
       and expression.value() == outcome(instructions, [])
   }
 

@@ -84,6 +84,10 @@ pub spec fn expression_of(nodes: [Node], id: Int) -> Expression {
   }
 }
 
+pub spec fn expressions_of(nodes: [Node], ids: [NodeId]) -> [Expression] {
+  ids.map(id => expression_of(nodes, id))
+}
+
 pub spec fn keeps_expressions(nodes: [Node], longer: [Node]) -> Bool {
   nodes.size <= longer.size
     and every id in 0..nodes.size { expression_of(longer, id) == expression_of(nodes, id) }

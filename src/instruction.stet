@@ -1,5 +1,6 @@
 // The processor's instructions, and what a program of them means.
 import ./arithmetic { Operator, exact }
+import ./formula { Expression }
 
 pub type Place = Int where it >= 0
 
@@ -90,6 +91,20 @@ pub spec fn queue_after(program: [Instruction], queue: [Int]) -> [Int]? {
 pub spec fn outcome(program: [Instruction], queue: [Int]) -> Int? {
   last = try queue_after(program, queue)
   if last.size == 1 { last[0] } else { none }
+}
+
+// The expression that a program leaves, if it's run on a queue of expressions in place of numbers.
+pub spec fn worked_out(program: [Instruction], queue: [Expression]) -> Expression? {
+  first = program.first() else return if queue.size == 1 { queue[0] } else { none }
+  appended: Expression = match first {
+    :load(number) => :number(number)
+    :copy(place) => try queue.get(place)
+    :rotate => try queue.get(0)
+    :negate => :negate(try queue.get(0))
+    :binary(operator) => :binary(operator, try queue.get(0), try queue.get(1))
+  }
+
+  worked_out(program[1..], queue[first.takes()..] + [appended])
 }
 
 // Whether every instruction finds its operands and one value is left, whatever the values are.

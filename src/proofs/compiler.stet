@@ -6,7 +6,7 @@ part of compiler
 // Whether `rest` finishes the formula from this queue, and the counts say just what's left to pick.
 spec fn is_on_track(formula: Formula, rest: [Instruction], counts: [Int], queue: [NodeId]) -> Bool {
   outcome_from(formula, rest, queue) == formula.value()
-    and worked_out(rest, expressions_of(formula, queue))
+    and worked_out(rest, expressions_of(formula.nodes, queue))
       == expression_of(formula.nodes, formula.root)
     and leaves_one_value(rest, queue.size)
     and is_tally(formula, counts, queue)
@@ -93,10 +93,6 @@ proof fn step_back(
 
 // ## The order of operands
 
-spec fn expressions_of(formula: Formula, queue: [NodeId]) -> [Expression] {
-  queue.map(id => expression_of(formula.nodes, id))
-}
-
 proof fn expression_back(
   formula: Formula,
   first: Instruction,
@@ -106,8 +102,8 @@ proof fn expression_back(
 ) {
   require produces(formula, first, queue, id)
 
-  claim worked_out([first] + rest, expressions_of(formula, queue))
-    == worked_out(rest, expressions_of(formula, queue[first.takes()..] + [id]))
+  claim worked_out([first] + rest, expressions_of(formula.nodes, queue))
+    == worked_out(rest, expressions_of(formula.nodes, queue[first.takes()..] + [id]))
 }
 
 // ## Each value is computed once

@@ -9,10 +9,6 @@ spec fn are_distinct(labels: [Size?]) -> Bool {
   }
 }
 
-spec fn expressions_of(nodes: [Node], queue: [NodeId]) -> [Expression] {
-  queue.map(id => expression_of(nodes, id))
-}
-
 // Whether the instruction appends the node `id` to this queue, and turns `nodes` into `longer`.
 spec fn makes(
   instruction: Instruction,
