@@ -2,11 +2,7 @@
 
 pub type Operator = add | sub | mul | div | rem
 
-pub table Fault    | message: Str {
-  division_by_zero | "division by zero"
-  overflow         | "a result doesn't fit in 64 bits"
-  too_few_values   | "too few values in the queue"
-}
+pub type ArithmeticFault = division_by_zero | overflow
 
 // The result in unbounded arithmetic, or none if there isn't one or it doesn't fit in 64 bits.
 pub spec fn exact(operator: Operator, left: Int, right: Int) -> Int? {
@@ -23,10 +19,9 @@ pub spec fn exact(operator: Operator, left: Int, right: Int) -> Int? {
 }
 
 // Division rounds toward zero, so a remainder has the sign of `left`.
-pub fn Operator.apply(self, left: Int, right: Int) -> Int fails Fault {
+pub fn Operator.apply(self, left: Int, right: Int) -> Int fails ArithmeticFault {
   claim if succeeds { exact(self, left, right) == result } else { exact(self, left, right) is none }
   claim (fails :division_by_zero) == (self is :div | :rem and right == 0)
-  claim if fails fault { fault != :too_few_values }
 
   if self is :div | :rem and right == 0 { fail :division_by_zero }
   number: Int? = match self {

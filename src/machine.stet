@@ -1,5 +1,5 @@
 // The processor, which runs a program one cycle at a time.
-import ./arithmetic { Fault, Operator }
+import ./arithmetic { ArithmeticFault, Operator }
 import ./encoding
 import ./instruction { Instruction, leaves_one_value, outcome, queue_after, run_in_two_parts }
 import ./issue { Width, group_size, peak_length, taken_by }
@@ -8,6 +8,8 @@ import ./issue { Width, group_size, peak_length, taken_by }
 pub data Cycle { number: Int, issued: [Instruction], queue: [Int] }
 
 pub data Finish { answer: Int, cycle_count: Int, greatest_length: Size }
+
+pub type Fault = too_few_values | arithmetic(ArithmeticFault)
 
 pub data QueueTooSmall { needed: Size }
 pub data Faulted { cycle: Int, instruction: Instruction, fault: Fault }
@@ -41,9 +43,9 @@ pub spec fn fault_of(instruction: Instruction, queue: [Int]) -> Fault {
   if queue.size < instruction.needs() {
     :too_few_values
   } else if instruction is :binary(:div | :rem) and queue.get(1) == 0 {
-    :division_by_zero
+    :arithmetic(:division_by_zero)
   } else {
-    :overflow
+    :arithmetic(:overflow)
   }
 }
 
@@ -185,7 +187,7 @@ fn run_cycle(cycle: Int, issued: [Instruction], queue: [Int]) -> List<Int> fails
     }
 
     value = execute(instruction, queue[front..]) catch fault {
-      fail Faulted { cycle, instruction, fault }
+      fail Faulted { cycle, instruction, fault: :arithmetic(fault) }
     }
 
     results.push(value)
@@ -195,7 +197,7 @@ fn run_cycle(cycle: Int, issued: [Instruction], queue: [Int]) -> List<Int> fails
   queue[front..] + results
 }
 
-fn execute(instruction: Instruction, queue: [Int]) -> Int fails Fault {
+fn execute(instruction: Instruction, queue: [Int]) -> Int fails ArithmeticFault {
   claim if succeeds {
     instruction.appends(queue) == result
   } else {
@@ -203,7 +205,7 @@ fn execute(instruction: Instruction, queue: [Int]) -> Int fails Fault {
   }
 
   claim instruction.needs() <= queue.size
-  claim if fails fault { fault == fault_of(instruction, queue) }
+  claim if fails fault { fault_of(instruction, queue) == :arithmetic(fault) }
 
   match instruction {
     :load(number) => number

@@ -42,7 +42,7 @@ test "a fault names its cycle and its instruction" {
   expect queues([:load(1), :load(0), :binary(:rem)]) fails Faulted {
     cycle: 2,
     instruction: :binary(:rem),
-    fault: :division_by_zero,
+    fault: :arithmetic(:division_by_zero),
   }
 }
 
@@ -70,7 +70,7 @@ test "an arithmetic fault comes before a later missing operand, or the values th
   expect queues([:load(1), :load(0), :binary(:div), later]) fails Faulted {
     cycle: 2,
     instruction: :binary(:div),
-    fault: :division_by_zero,
+    fault: :arithmetic(:division_by_zero),
   }
 }
 
@@ -89,6 +89,6 @@ test "a fault names its cycle in the narrower run" {
   expect queues([:load(1), :load(0), :binary(:rem)], 1) fails Faulted {
     cycle: 3,
     instruction: :binary(:rem),
-    fault: :division_by_zero,
+    fault: :arithmetic(:division_by_zero),
   }
 }

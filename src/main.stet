@@ -8,7 +8,7 @@ import ./assembler { BadInstruction, NoInstructions }
 import ./emulator
 import ./grammar
 import ./issue { Width }
-import ./machine { Faulted, NoSingleAnswer, QueueTooSmall }
+import ./machine { Fault, Faulted, NoSingleAnswer, QueueTooSmall }
 import ./parser
 
 const no_answer_code: u8 = 1
@@ -260,7 +260,15 @@ fn refusal_message(notation: Notation, refusal: QueueTooSmall, capacity: Capacit
 }
 
 fn fault_message(faulted: Faulted) -> Text {
-  "{faulted.instruction} faulted in cycle {faulted.cycle}: {faulted.fault.message}"
+  "{faulted.instruction} faulted in cycle {faulted.cycle}: {reason_for(faulted.fault)}"
+}
+
+fn reason_for(fault: Fault) -> Str {
+  match fault {
+    :too_few_values => "too few values in the queue"
+    :arithmetic(:division_by_zero) => "division by zero"
+    :arithmetic(:overflow) => "a result doesn't fit in 64 bits"
+  }
 }
 
 fn values_left_message(ending: NoSingleAnswer) -> Text {
