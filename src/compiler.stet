@@ -37,7 +37,7 @@ pub fn compile(formula: Formula) -> Program {
   claim leaves_one_value(result.instructions.items(), 0)
 
   // However many rotations it has, what's stored is in step with the formula.
-  claim result.instructions.pieces.size <= 2 * formula.nodes.size + 1
+  claim result.instructions.segments.size <= 2 * formula.nodes.size + 1
   claim result.level_sizes.size <= 2 * formula.nodes.size + 1
 
   var use_counts = count_uses(formula), operands = Row.new(formula.nodes.size)
@@ -52,8 +52,8 @@ pub fn compile(formula: Formula) -> Program {
     // The levels so far take `results` down to the answer.
     invariant are_levels(instructions.items(), level_sizes.items(), results.size)
 
-    // Each piece supplies a use, and so does each level, which ends any run of rotations.
-    invariant max(instructions.pieces.size, level_sizes.size) + use_counts.sum()
+    // Each segment supplies a use, and so does each level, which ends any run of rotations.
+    invariant max(instructions.segments.size, level_sizes.size) + use_counts.sum()
       <= 2 * formula.nodes.size + 1
     invariant instructions.first_rotations <= 1 << 48
 
@@ -80,7 +80,7 @@ pub fn compile(formula: Formula) -> Program {
         operands.ids.items(),
         results.size - at,
       )
-      invariant instructions.pieces.size + use_counts.sum() <= 2 * formula.nodes.size + 1
+      invariant instructions.segments.size + use_counts.sum() <= 2 * formula.nodes.size + 1
       invariant instructions.first_rotations
         <= results.size - at + if use_counts.sum() < uses_left { 0 } else { 1 << 48 }
 
@@ -144,7 +144,7 @@ pub spec fn times_needed(formula: Formula, work: Instruction, counts: [Int]) -> 
     })
 }
 
-// A plain number is loaded for each use. Anything else is computed once, if it's used at all.
+// An unnamed number is loaded for each use. Anything else is computed once, if it's used at all.
 pub spec fn times_computed(node: Node, use_count: Int) -> Int {
   if node is :number(_) { use_count } else { min(use_count, 1) }
 }

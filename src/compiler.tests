@@ -57,13 +57,14 @@ test "a value that's both negated and used as it is, is computed once" {
 
 // ## How often each value is computed
 
-// A named value, or a plain number. `form` tells it from others, and `work` has the instruction for
-// each load and operation that it takes, under a key that's the same if that work is to be shared.
+// A named value, or an unnamed number. `form` tells it from others, and `work` has the instruction
+// for each load and operation that it takes, under a key that's the same if that work is to be
+// shared.
 data Value { text: Text, form: Text, work: Map<Text, Text> }
 
-const plain_number = Value { text: "9", form: "9", work: Map() }
+const unnamed_number = Value { text: "9", form: "9", work: Map() }
 
-// Operands are positions in the list of values so far, which starts with the plain number.
+// Operands are positions in the list of values so far, which starts with the unnamed number.
 type Definition = alias(u8) | negation(u8) | difference(u8, u8) | product(u8, u8)
 
 // Returns the right side of a definition, and the value that it gives `name`.
@@ -78,14 +79,14 @@ fn define(name: Str, definition: Definition, values: [Value]) -> (Text, Value) {
   operands = positions.map(at => values[at % values.size])
   text = operands.map(operand => operand.text).join(symbol)
   if definition is :alias(_) {
-    if operands[0] != plain_number { return (text, Value { ..operands[0], text: name }) }
+    if operands[0] != unnamed_number { return (text, Value { ..operands[0], text: name }) }
     return (text, Value { text: name, form: name, work: Map.of_pairs([("{name}", "load 9")]) })
   }
 
   form = "({mnemonic} {operands.map(operand => operand.form).join(" ")})"
   var work: Map<Text, Text> = Map.of_pairs([(form, "{mnemonic}")])
   for at, operand in operands {
-    if operand == plain_number { work["{form} {at}"] = "load 9" }
+    if operand == unnamed_number { work["{form} {at}"] = "load 9" }
     for key, instruction in operand.work { work[key] = instruction }
   }
 
@@ -94,7 +95,7 @@ fn define(name: Str, definition: Definition, values: [Value]) -> (Text, Value) {
 
 // The formula's answer is its last definition.
 fn check_work(definitions: [Definition]) {
-  var text = "", values: List<Value> = [plain_number]
+  var text = "", values: List<Value> = [unnamed_number]
   for at, definition in definitions {
     (right_side, value) = define("v{at}", definition, values)
     text += "v{at} = {right_side}; "

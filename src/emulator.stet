@@ -53,8 +53,8 @@ pub fn emulate(formula: Formula, capacity: Int, width: Width?)
   }
 
   // Before them comes its listing, and after them its totals. Nothing else is printed.
-  claim print_listing.calls.size == if fails QueueTooSmall(_) { 0 } else { 1 }
-  claim before print_listing(listed, level_sizes) {
+  claim print_listing_with_levels.calls.size == if fails QueueTooSmall(_) { 0 } else { 1 }
+  claim before print_listing_with_levels(listed, level_sizes) {
     listed == instructions
       and level_sizes == compiler.compile(formula).level_sizes
       and print_cycle never called
@@ -62,7 +62,7 @@ pub fn emulate(formula: Formula, capacity: Int, width: Width?)
 
   claim print_summary.calls.size == if succeeds { 1 } else { 0 }
   claim before print_summary(finish, code_size, loaded) {
-    print_listing called
+    print_listing_with_levels called
       and print_cycle.calls.size == steps.size
       and finish.cycle_count == steps.size
       and finish.greatest_length == peak_length(instructions, 0, width)
@@ -72,7 +72,7 @@ pub fn emulate(formula: Formula, capacity: Int, width: Width?)
       and loaded.width == width
   }
 
-  claim never uses Console except [print_listing, print_cycle, print_summary]
+  claim never uses Console except [print_listing_with_levels, print_cycle, print_summary]
 
   program = compiler.compile(formula)
 
@@ -81,7 +81,7 @@ pub fn emulate(formula: Formula, capacity: Int, width: Width?)
   if needed > capacity { fail QueueTooSmall { needed } }
   code = encoding.encode(program.instructions.unpack())
   machine = Machine.load(code, capacity, width)
-  print_listing(machine.program, program.level_sizes)
+  print_listing_with_levels(machine.program, program.level_sizes)
   finish = machine.run(cycle => print_cycle(cycle))
   print_summary(finish, code.size, machine)
 }
@@ -114,7 +114,7 @@ pub fn emulate_program(instructions: [Instruction], capacity: Int, width: Width?
   // The cycles that are printed are its own, with none left out.
   spec steps = steps_of(instructions, [], 1, width)
   claim before print_cycle(cycle) {
-    print_plain_listing called
+    print_listing_without_levels called
       and steps.get(print_cycle.calls.size) == cycle.step()
       and cycle.queue.size <= capacity
   }
@@ -131,9 +131,12 @@ pub fn emulate_program(instructions: [Instruction], capacity: Int, width: Width?
 
   // Before them come its listing and any formula, and after them its totals. Nothing else is
   // printed.
-  claim print_plain_listing.calls.size == if fits { 1 } else { 0 }
-  claim before print_plain_listing(listed) { listed == instructions }
-  claim before print_formula(_) { print_plain_listing called and print_cycle never called }
+  claim print_listing_without_levels.calls.size == if fits { 1 } else { 0 }
+  claim before print_listing_without_levels(listed) { listed == instructions }
+  claim before print_formula(_) {
+    print_listing_without_levels called and print_cycle never called
+  }
+
   claim print_summary.calls.size == if succeeds { 1 } else { 0 }
   claim before print_summary(finish, code_size, loaded) {
     print_cycle.calls.size == steps.size
@@ -145,21 +148,26 @@ pub fn emulate_program(instructions: [Instruction], capacity: Int, width: Width?
       and loaded.width == width
   }
 
-  claim never uses Console except [print_plain_listing, print_formula, print_cycle, print_summary]
+  claim never uses Console except [
+    print_listing_without_levels,
+    print_formula,
+    print_cycle,
+    print_summary,
+  ]
 
   code = encoding.encode(instructions)
   machine = Machine.load(code, capacity, width)
-  print_plain_listing(machine.program)
+  print_listing_without_levels(machine.program)
   if decompiler.decompile(machine.program) is some(formula) { print_formula(formula) }
   finish = machine.run(cycle => print_cycle(cycle))
   print_summary(finish, code.size, machine)
 }
 
-fn print_listing(instructions: [Instruction], level_sizes: [Size]) {
+fn print_listing_with_levels(instructions: [Instruction], level_sizes: [Size]) {
   proved require level_sizes.sum() == instructions.size
   proved require instructions.flat_map(bytes_of).size <= Int.max_value()
   claim never panics
-  claim io.printed() == listing(instructions, level_sizes)
+  claim io.printed() == listing_with_levels(instructions, level_sizes)
 
   print_listing_row(level_column("level"), "address", "instruction", "bytes")
   var start = 0, address = 0
@@ -169,7 +177,7 @@ fn print_listing(instructions: [Instruction], level_sizes: [Size]) {
       and out
           + rows_of_levels(instructions[start..], level_sizes[level..], level + 1, address)
           + "\n"
-        == listing(instructions, level_sizes)
+        == listing_with_levels(instructions, level_sizes)
 
     print_level(instructions[start..start + size], level + 1, edit address)
     start += size
@@ -211,17 +219,18 @@ fn level_column(label: Str) -> Text {
 }
 
 // A student's program has no levels.
-fn print_plain_listing(instructions: [Instruction]) {
+fn print_listing_without_levels(instructions: [Instruction]) {
   proved require instructions.flat_map(bytes_of).size <= Int.max_value()
   claim never panics
-  claim io.printed() == plain_listing(instructions)
+  claim io.printed() == listing_without_levels(instructions)
 
   print_listing_row("", "address", "instruction", "bytes")
   var address = 0
   for at, instruction in instructions {
     invariant address == instructions[..at].flat_map(bytes_of).size
     invariant io.printed() is some(out)
-      and out + plain_rows(instructions[at..], address) + "\n" == plain_listing(instructions)
+      and out + rows_without_levels(instructions[at..], address) + "\n"
+        == listing_without_levels(instructions)
 
     print_instruction("", instruction, edit address)
   }

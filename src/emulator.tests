@@ -1,4 +1,4 @@
-// Compares what the command prints with a plain model that calls none of the program's code. The
+// Compares what the command prints with a model that calls none of the program's code. The
 // model evaluates a generated formula directly, runs the listed bytes on a machine of its own, and
 // works out from those bytes all that should have been printed. It does the same for a student's
 // generated program.
@@ -85,7 +85,7 @@ fn formula_from(steps: [Step], may_fault: Bool) -> Term {
   Term { text: definitions + whole.text, value: whole.value }
 }
 
-// ## A plain machine
+// ## A model of the machine
 
 // An instruction, as README.md's table gives it.
 data Decoded { bytes: List<u8>, text: Text, number: Int = 0, takes: Int }
@@ -123,24 +123,24 @@ fn decode_all(code: [u8]) -> List<Decoded> {
 // A queued value, with the cycle that produced it.
 data Slot { value: Int, cycle: Int }
 
-data PlainCycle { issued: List<Text>, queue: List<Int> }
+data ModelCycle { issued: List<Text>, queue: List<Int> }
 
 // The cycles that were completed, and the message for any fault that came after them.
-data PlainRun { cycles: List<PlainCycle>, fault: Text? = none }
+data ModelRun { cycles: List<ModelCycle>, fault: Text? = none }
 
 // Runs one instruction at a time, and starts a new cycle whenever one reads a result of the current
 // cycle, or that cycle is as wide as the machine.
-fn run_plainly(program: [Decoded], width: Int?) -> PlainRun {
-  var queue = List<Slot>(), issued = List<Text>(), cycles = List<PlainCycle>()
+fn run_model(program: [Decoded], width: Int?) -> ModelRun {
+  var queue = List<Slot>(), issued = List<Text>(), cycles = List<ModelCycle>()
   for instruction in program {
     opcode = instruction.bytes[0]
     if queue.size < instruction.takes or (opcode == 2 and queue.size <= instruction.number) {
       if not issued.is_empty() {
-        cycles.push(PlainCycle { issued, queue: queue.map(slot => slot.value) })
+        cycles.push(ModelCycle { issued, queue: queue.map(slot => slot.value) })
       }
 
       fault = "{instruction.text} faulted in cycle {cycles.size + 1}: too few values in the queue"
-      return PlainRun { cycles, fault }
+      return ModelRun { cycles, fault }
     }
 
     operands: List<Slot> = if opcode == 2 {
@@ -150,7 +150,7 @@ fn run_plainly(program: [Decoded], width: Int?) -> PlainRun {
     }
 
     if operands.any(slot => slot.cycle == cycles.size) or width == issued.size {
-      cycles.push(PlainCycle { issued, queue: queue.map(slot => slot.value) })
+      cycles.push(ModelCycle { issued, queue: queue.map(slot => slot.value) })
       issued = []
     }
 
@@ -170,7 +170,7 @@ fn run_plainly(program: [Decoded], width: Int?) -> PlainRun {
       }
 
       fault = "{instruction.text} faulted in cycle {cycles.size + 1}: {reason}"
-      return PlainRun { cycles, fault }
+      return ModelRun { cycles, fault }
     }
 
     queue.remove_range(0, instruction.takes)
@@ -178,7 +178,7 @@ fn run_plainly(program: [Decoded], width: Int?) -> PlainRun {
     issued.push(instruction.text)
   }
 
-  PlainRun { cycles: cycles + [PlainCycle { issued, queue: queue.map(slot => slot.value) }] }
+  ModelRun { cycles: cycles + [ModelCycle { issued, queue: queue.map(slot => slot.value) }] }
 }
 
 // ## What should be printed
@@ -217,7 +217,7 @@ fn expected_listing(program: [Decoded]) -> Text {
   listing
 }
 
-fn expected_cycles(cycles: [PlainCycle]) -> Text {
+fn expected_cycles(cycles: [ModelCycle]) -> Text {
   var lines = ""
   for at, cycle in cycles {
     number = "{at + 1}"
@@ -228,7 +228,7 @@ fn expected_cycles(cycles: [PlainCycle]) -> Text {
   lines
 }
 
-fn expected_cycle_count(run: PlainRun, width: Int?) -> Text {
+fn expected_cycle_count(run: ModelRun, width: Int?) -> Text {
   if width is some(most) { "{run.cycles.size} at width {most}" } else { "{run.cycles.size}" }
 }
 
@@ -260,7 +260,7 @@ fn check_against_model(formula: Term, width: Int?) {
   result = run_command("-c 1000000 {arguments}")
   code = listed_bytes(result.stdout)
   program = decode_all(code)
-  run = run_plainly(program, width)
+  run = run_model(program, width)
   trace = "{expected_listing(program)}\n{expected_cycles(run.cycles)}"
   if run.fault is some(message) {
     expect formula.value is none
@@ -376,7 +376,7 @@ fn expected_need(program: [Decoded], width: Int?) -> Int {
     else => decode_first([Symbol.times.opcode])
   })
 
-  run_plainly(harmless, width).cycles.map(cycle => cycle.queue.size).max() else 0
+  run_model(harmless, width).cycles.map(cycle => cycle.queue.size).max() else 0
 }
 
 // The positions of the instructions whose values are copied, or none if an operand is missing.
@@ -442,7 +442,7 @@ fn expected_result(program: [Decoded], capacity: Int, width: Int?) -> CommandRes
   }
 
   if expected_formula(program) is some(formula) { stdout += "\ncomputes: {formula}\n" }
-  run = run_plainly(program, width)
+  run = run_model(program, width)
   stdout += "\n{expected_cycles(run.cycles)}"
   if run.fault is some(message) { return failure(message, stdout) }
   left = run.cycles[run.cycles.size - 1].queue

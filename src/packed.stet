@@ -6,23 +6,23 @@ import ./instruction { Instruction, leaves_one_value }
 import ./issue { Gauge, Width, peak_length }
 
 // An instruction, and how many rotations follow it.
-pub data Piece { instruction: Instruction, rotations: Size }
+pub data Segment { instruction: Instruction, rotations: Size }
 
 pub type PackedProgram {
   pub readonly first_rotations: Size = 0,
-  pub readonly pieces: Deque<Piece> = Deque(),
+  pub readonly segments: Deque<Segment> = Deque(),
 }
 
 pub fn PackedProgram.new() -> PackedProgram { PackedProgram {} }
 
 // The instructions that it stands for.
 pub spec fn PackedProgram.items(self) -> [Instruction] {
-  rotations(@first_rotations) + items_of(@pieces.items())
+  rotations(@first_rotations) + items_of(@segments.items())
 }
 
-spec fn items_of(pieces: [Piece]) -> [Instruction] {
-  first = pieces.first() else return []
-  [first.instruction] + rotations(first.rotations) + items_of(pieces[1..])
+spec fn items_of(segments: [Segment]) -> [Instruction] {
+  first = segments.first() else return []
+  [first.instruction] + rotations(first.rotations) + items_of(segments[1..])
 }
 
 spec fn rotations(count: Int) -> [Instruction] {
@@ -35,15 +35,15 @@ pub fn PackedProgram.push_front(edit self, instruction: Instruction) {
   proved require @first_rotations < 1 << 56
   claim @items() == [instruction] + (old self).items()
   claim if instruction is :rotate {
-    @first_rotations == old @first_rotations + 1 and @pieces.size == old @pieces.size
+    @first_rotations == old @first_rotations + 1 and @segments.size == old @segments.size
   } else {
-    @first_rotations == 0 and @pieces.size == old @pieces.size + 1
+    @first_rotations == 0 and @segments.size == old @segments.size + 1
   }
 
   if instruction is :rotate {
     @first_rotations += 1
   } else {
-    @pieces.push_front(Piece { instruction, rotations: @first_rotations })
+    @segments.push_front(Segment { instruction, rotations: @first_rotations })
     @first_rotations = 0
   }
 }
@@ -56,20 +56,20 @@ pub fn PackedProgram.capacity_needed(self, width: Width?) -> Size {
 
   // Nothing can rotate before the first load, so `first_rotations` is 0.
   var gauge = Gauge.new(width)
-  for at, piece in @pieces {
-    invariant is_partway(gauge, items_of(@pieces.items()[at..]), peak_length(@items(), 0, width))
+  for at, segment in @segments {
+    invariant is_partway(gauge, items_of(@segments.items()[at..]), peak_length(@items(), 0, width))
 
-    spec later = items_of(@pieces.items()[at + 1..])
-    spec rest = rotations(piece.rotations) + later
-    gauge.issue(piece.instruction, proof_only(rest))
-    for done in 0..piece.rotations {
+    spec later = items_of(@segments.items()[at + 1..])
+    spec rest = rotations(segment.rotations) + later
+    gauge.issue(segment.instruction, proof_only(rest))
+    for done in 0..segment.rotations {
       invariant is_partway(
         gauge,
-        rotations(piece.rotations - done) + later,
+        rotations(segment.rotations - done) + later,
         peak_length(@items(), 0, width),
       )
 
-      gauge.issue(:rotate, proof_only(rotations(piece.rotations - done - 1) + later))
+      gauge.issue(:rotate, proof_only(rotations(segment.rotations - done - 1) + later))
     }
   }
 
@@ -85,12 +85,12 @@ pub fn PackedProgram.unpack(take self) -> List<Instruction> {
   claim result == (old self).items()
 
   var program = List.filled(@first_rotations, Instruction.rotate)
-  program.reserve(@pieces.size)
-  for at, piece in @pieces {
-    invariant program + items_of(@pieces.items()[at..]) == @items()
+  program.reserve(@segments.size)
+  for at, segment in @segments {
+    invariant program + items_of(@segments.items()[at..]) == @items()
 
-    program.push(piece.instruction)
-    program.grow_by(piece.rotations, :rotate)
+    program.push(segment.instruction)
+    program.grow_by(segment.rotations, :rotate)
   }
 
   program

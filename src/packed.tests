@@ -8,7 +8,7 @@ fn pack(program: [Instruction]) -> PackedProgram {
 
 test "rotations take no room, and come back where they were" {
   program = assembler.assemble("rotate, load 1, rotate, rotate, copy 0, add, rotate")
-  expect pack(program).pieces.size == 3
+  expect pack(program).segments.size == 3
   expect pack(program).unpack() == program
 }
 

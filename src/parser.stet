@@ -44,7 +44,7 @@ type Parser {
   claim every id, node in @nodes { node is :named_number(_) or @ids.get(node) == id }
   claim every node, id in @ids { @nodes.get(id) == node }
   claim has_same_names(@scope, @names, @nodes)
-  // A name never stands for a plain number, which would be loaded again for each use.
+  // A name never stands for an unnamed number, which would be loaded again for each use.
   claim every _, id in @names { @nodes.get(id) is some(node) and node is not :number(_) }
 
 pub fn parse(text: Str) -> Formula fails scan.ParseError {

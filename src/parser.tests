@@ -67,29 +67,29 @@ test "a damaged formula is read, or refused at one of its columns" {
   )
 }
 
-// ## A plain reader
+// ## A model of the reader
 
 // It has a function for each rule of the grammar, and calls none of the parser's code. Each returns
 // the prefix form of what it read, or none if the text breaks the rule.
-type PlainReader { text: Str, at: Int = 0, names: Map<Text, Text> = Map() }
+type ModelReader { text: Str, at: Int = 0, names: Map<Text, Text> = Map() }
 
-const plain_operators: List<Map<u8, Text>> = [
+const model_operators: List<Map<u8, Text>> = [
   Map.of_pairs([('+', "add"), ('-', "sub")]),
   Map.of_pairs([('*', "mul"), ('/', "div"), ('%', "rem")]),
 ]
 
-fn PlainReader.peek(edit self) -> u8? {
+fn ModelReader.peek(edit self) -> u8? {
   while @text.get(@at) is some(byte) and byte.is_space() { @at += 1 }
   @text.get(@at)
 }
 
-fn PlainReader.eat(edit self, symbol: u8) -> Bool {
+fn ModelReader.eat(edit self, symbol: u8) -> Bool {
   if @peek() != symbol { return false }
   @at += 1
   true
 }
 
-fn PlainReader.word(edit self) -> Text {
+fn ModelReader.word(edit self) -> Text {
   _ = @peek()
   start = @at
   while @text.get(@at) is some(byte) and (byte.is_letter() or byte.is_digit() or byte == '_') {
@@ -99,7 +99,7 @@ fn PlainReader.word(edit self) -> Text {
   @text[start..@at]
 }
 
-fn PlainReader.operand(edit self) -> Text? {
+fn ModelReader.operand(edit self) -> Text? {
   if @eat('(') {
     inner = try @chain(0)
     return if @eat(')') { inner } else { none }
@@ -113,8 +113,8 @@ fn PlainReader.operand(edit self) -> Text? {
 }
 
 // Reads a sum at depth 0, a product at depth 1 and an operand at depth 2.
-fn PlainReader.chain(edit self, depth: Int) -> Text? {
-  operators = plain_operators.get(depth) else return @operand()
+fn ModelReader.chain(edit self, depth: Int) -> Text? {
+  operators = model_operators.get(depth) else return @operand()
   var left = try @chain(depth + 1)
   while @peek() is some(symbol) and operators.get(symbol) is some(operator) {
     @at += 1
@@ -124,8 +124,8 @@ fn PlainReader.chain(edit self, depth: Int) -> Text? {
   left
 }
 
-fn plain_reading(text: Str) -> Text? {
-  var reader = PlainReader { text }
+fn model_reading(text: Str) -> Text? {
+  var reader = ModelReader { text }
   for _ in 0..text.count(";") {
     name = reader.word()
     if (try name.get(0)).is_digit() or reader.names.has(name) or not reader.eat('=') { return none }
@@ -145,7 +145,7 @@ fn reading_if_valid(text: Str) -> Text? {
 
 // The text is on both sides so that a failure shows it.
 fn check_reading(text: Str) {
-  expect (text, reading_if_valid(text)) == (text, plain_reading(text))
+  expect (text, reading_if_valid(text)) == (text, model_reading(text))
 }
 
 // Checks `start` followed by every sequence of at most `count` of the pieces.
@@ -210,6 +210,6 @@ fn sum_from(links: [Link]) -> Text {
 
 test "a long formula is read as the grammar says" (definition: List<Link>, answer: List<Link>) {
   text = "a = 2; A=3 ;a_9 = a - A;\n_zZ\t= -a; y = {sum_from(definition)}; {sum_from(answer)} * y"
-  expect plain_reading(text) is not none
+  expect model_reading(text) is not none
   check_reading(text)
 }

@@ -1,7 +1,7 @@
 // The text that each part of the output is claimed to be.
 part of emulator
 
-spec fn listing(program: [Instruction], level_sizes: [Size]) -> [u8] {
+spec fn listing_with_levels(program: [Instruction], level_sizes: [Size]) -> [u8] {
   row(level_margin("level"), "address", "instruction", "bytes")
     + rows_of_levels(program, level_sizes, 1, 0)
     + "\n"
@@ -23,13 +23,14 @@ spec fn rows_of_level(level: [Instruction], label: [u8], address: Int) -> [u8] {
 
 spec fn level_margin(label: [u8]) -> [u8] { label.pad_start(5, ' ') + "  " }
 
-spec fn plain_listing(program: [Instruction]) -> [u8] {
-  row("", "address", "instruction", "bytes") + plain_rows(program, 0) + "\n"
+spec fn listing_without_levels(program: [Instruction]) -> [u8] {
+  row("", "address", "instruction", "bytes") + rows_without_levels(program, 0) + "\n"
 }
 
-spec fn plain_rows(program: [Instruction], address: Int) -> [u8] {
+spec fn rows_without_levels(program: [Instruction], address: Int) -> [u8] {
   first = program.first() else return []
-  instruction_row("", first, address) + plain_rows(program[1..], address + bytes_of(first).size)
+  instruction_row("", first, address)
+    + rows_without_levels(program[1..], address + bytes_of(first).size)
 }
 
 spec fn instruction_row(margin: [u8], instruction: Instruction, address: Int) -> [u8] {
