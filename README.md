@@ -254,7 +254,7 @@ For both:
 - **A width** never changes an answer, but it can change whether there's room to run.
 - **The output** is the listing, any `computes:` line, every completed cycle in order, and then the
   totals if there's an answer. Each describes the program that ran, in exactly the layout that
-  src/proofs/emulator.stet gives. The names and bytes are those in the table above, and the bytes decode
+  src/proofs/output.stet gives. The names and bytes are those in the table above, and the bytes decode
   to that program.
 - **Finishing.** Reading, compiling, loading and writing a `computes:` line always end, and a run has no
   more cycles than instructions. None of them panics, unless memory runs out.

@@ -1,5 +1,5 @@
 // The text that each part of the output is claimed to be.
-part of emulator
+part of output
 
 spec fn listing_with_levels(program: [Instruction], level_sizes: [Size]) -> [u8] {
   row(level_margin("level"), "address", "instruction", "bytes")
