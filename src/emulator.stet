@@ -5,15 +5,17 @@ import ./encoding { bytes_of }
 import ./formula { Formula }
 import ./grammar
 import ./instruction { Instruction, leaves_one_value, outcome, queue_after, worked_out }
-import ./issue { Width, peak_length }
-import ./machine { Faulted, Machine, NoSingleAnswer, QueueTooSmall, is_first_fault, steps_of }
+import ./issue { peak_length }
+import ./machine {
+  Dimensions, Faulted, Machine, NoSingleAnswer, QueueTooSmall, is_first_fault, steps_of,
+}
 import ./output {
   print_cycle, print_formula, print_listing_with_levels, print_listing_without_levels,
   print_summary,
 }
 import ./packed
 
-pub fn emulate(formula: Formula, capacity: Int, width: Width?)
+pub fn emulate(formula: Formula, dimensions: Dimensions)
     fails QueueTooSmall | Faulted | NoSingleAnswer {
   claim never panics
 
@@ -27,10 +29,10 @@ pub fn emulate(formula: Formula, capacity: Int, width: Width?)
   // A formula is refused exactly if its program would overflow, with the capacity that it needs.
   claim every compiler.compile(_) returned compiled {
     if fails QueueTooSmall(refusal) {
-      refusal.needed == peak_length(compiled.instructions.items(), 0, width)
-        and refusal.needed > capacity
+      refusal.needed == peak_length(compiled.instructions.items(), 0, dimensions.width)
+        and refusal.needed > dimensions.capacity
     } else {
-      peak_length(compiled.instructions.items(), 0, width) <= capacity
+      peak_length(compiled.instructions.items(), 0, dimensions.width) <= dimensions.capacity
     }
   }
 
@@ -39,7 +41,7 @@ pub fn emulate(formula: Formula, capacity: Int, width: Width?)
 
   // The cycles that are printed are those of the compiled program, with none left out.
   spec instructions = compiler.compile(formula).instructions.items()
-  spec steps = steps_of(instructions, [], 1, width)
+  spec steps = steps_of(instructions, [], 1, dimensions.width)
   claim before print_cycle(cycle) { steps.get(print_cycle.calls.size) == cycle.step() }
   claim print_cycle.calls.size == if fails QueueTooSmall(_) { 0 } else { steps.size }
   claim if fails Faulted(faulted) {
@@ -48,7 +50,7 @@ pub fn emulate(formula: Formula, capacity: Int, width: Width?)
 
   // None of them is wider than was asked for.
   claim before print_cycle(cycle) {
-    if width is some(most) { cycle.issued.size <= most }
+    if dimensions.width is some(most) { cycle.issued.size <= most }
   }
 
   // Before them comes its listing, and after them its totals. Nothing else is printed.
@@ -64,11 +66,10 @@ pub fn emulate(formula: Formula, capacity: Int, width: Width?)
     print_listing_with_levels called
       and print_cycle.calls.size == steps.size
       and finish.cycle_count == steps.size
-      and finish.greatest_length == peak_length(instructions, 0, width)
+      and finish.greatest_length == peak_length(instructions, 0, dimensions.width)
       and code_size == instructions.flat_map(bytes_of).size
       and loaded.program == instructions
-      and loaded.capacity == capacity
-      and loaded.width == width
+      and loaded.dimensions == dimensions
   }
 
   claim never uses Console except [print_listing_with_levels, print_cycle, print_summary]
@@ -76,17 +77,17 @@ pub fn emulate(formula: Formula, capacity: Int, width: Width?)
   program = compiler.compile(formula)
 
   // Unpacked, a program that doesn't fit could take all the memory that there is.
-  needed = program.instructions.capacity_needed(width)
-  if needed > capacity { fail QueueTooSmall { needed } }
+  needed = program.instructions.capacity_needed(dimensions.width)
+  if needed > dimensions.capacity { fail QueueTooSmall { needed } }
   code = encoding.encode(program.instructions.unpack())
-  machine = Machine.load(code, capacity, width)
+  machine = Machine.load(code, dimensions)
   print_listing_with_levels(machine.program, program.level_sizes)
   finish = machine.run(cycle => print_cycle(cycle))
   print_summary(finish, code.size, machine)
 }
 
 // Runs a student's program exactly as it's written.
-pub fn emulate_program(instructions: [Instruction], capacity: Int, width: Width?)
+pub fn emulate_program(instructions: [Instruction], dimensions: Dimensions)
     fails QueueTooSmall | Faulted | NoSingleAnswer {
   claim never panics
 
@@ -98,8 +99,8 @@ pub fn emulate_program(instructions: [Instruction], capacity: Int, width: Width?
   }
 
   // It's refused exactly if it would overflow, with the capacity that it needs.
-  spec needed = peak_length(instructions, 0, width)
-  spec fits = needed <= capacity
+  spec needed = peak_length(instructions, 0, dimensions.width)
+  spec fits = needed <= dimensions.capacity
   claim if fails QueueTooSmall(refusal) { refusal.needed == needed and not fits } else { fits }
 
   // Its formula is shown exactly if it has one, and has its own operations and its answer.
@@ -111,11 +112,11 @@ pub fn emulate_program(instructions: [Instruction], capacity: Int, width: Width?
   }
 
   // The cycles that are printed are its own, with none left out.
-  spec steps = steps_of(instructions, [], 1, width)
+  spec steps = steps_of(instructions, [], 1, dimensions.width)
   claim before print_cycle(cycle) {
     print_listing_without_levels called
       and steps.get(print_cycle.calls.size) == cycle.step()
-      and cycle.queue.size <= capacity
+      and cycle.queue.size <= dimensions.capacity
   }
 
   claim print_cycle.calls.size == if fits { steps.size } else { 0 }
@@ -125,7 +126,7 @@ pub fn emulate_program(instructions: [Instruction], capacity: Int, width: Width?
 
   // None of them is wider than was asked for.
   claim before print_cycle(cycle) {
-    if width is some(most) { cycle.issued.size <= most }
+    if dimensions.width is some(most) { cycle.issued.size <= most }
   }
 
   // Before them come its listing and any formula, and after them its totals. Nothing else is
@@ -143,8 +144,7 @@ pub fn emulate_program(instructions: [Instruction], capacity: Int, width: Width?
       and finish.greatest_length == needed
       and code_size == instructions.flat_map(bytes_of).size
       and loaded.program == instructions
-      and loaded.capacity == capacity
-      and loaded.width == width
+      and loaded.dimensions == dimensions
   }
 
   claim never uses Console except [
@@ -155,7 +155,7 @@ pub fn emulate_program(instructions: [Instruction], capacity: Int, width: Width?
   ]
 
   code = encoding.encode(instructions)
-  machine = Machine.load(code, capacity, width)
+  machine = Machine.load(code, dimensions)
   print_listing_without_levels(machine.program)
   if decompiler.decompile(machine.program) is some(formula) { print_formula(formula) }
   finish = machine.run(cycle => print_cycle(cycle))

@@ -4,6 +4,12 @@ import ./encoding
 import ./instruction { Instruction, leaves_one_value, outcome, queue_after, run_in_two_parts }
 import ./issue { Width, group_size, peak_length, taken_by }
 
+// How many values the queue holds.
+pub type Capacity = Int where it >= 1, "has to be at least 1"
+
+// The machine that the user asked for.
+pub data Dimensions { capacity: Capacity, width: Width? }
+
 // A completed cycle, with the queue that it left, front first.
 pub data Cycle { number: Int, issued: [Instruction], queue: [Int] }
 
@@ -50,15 +56,11 @@ pub spec fn fault_of(instruction: Instruction, queue: [Int]) -> Fault {
 }
 
 // A machine with a program loaded. It decodes the whole program once, as it loads it.
-pub type Machine {
-  pub readonly program: List<Instruction>,
-  pub readonly capacity: Int,
-  pub readonly width: Width?,
-}
-  claim peak_length(@program, 0, @width) <= @capacity
+pub type Machine { pub readonly program: List<Instruction>, pub readonly dimensions: Dimensions }
+  claim peak_length(@program, 0, @dimensions.width) <= @dimensions.capacity
 
 // The code has to come from `encoding.encode`.
-pub fn Machine.load(code: [u8], capacity: Int, width: Width?) -> Machine fails QueueTooSmall {
+pub fn Machine.load(code: [u8], dimensions: Dimensions) -> Machine fails QueueTooSmall {
   proved require any original: List<Instruction> { code == original.flat_map(encoding.bytes_of) }
   claim terminates
   claim never panics
@@ -67,20 +69,18 @@ pub fn Machine.load(code: [u8], capacity: Int, width: Width?) -> Machine fails Q
   claim every original: List<Instruction> {
     if code == original.flat_map(encoding.bytes_of) {
       if fails QueueTooSmall(refusal) {
-        refusal.needed == peak_length(original, 0, width) and refusal.needed > capacity
+        refusal.needed == peak_length(original, 0, dimensions.width)
+          and refusal.needed > dimensions.capacity
       } else {
-        succeeds
-          and result.program == original
-          and result.capacity == capacity
-          and result.width == width
+        succeeds and result.program == original and result.dimensions == dimensions
       }
     }
   }
 
   program = encoding.decode(code) catch _ { panic("the code isn't an encoded program") }
-  needed = issue.capacity_needed(program, width)
-  if needed > capacity { fail QueueTooSmall { needed } }
-  Machine { program, capacity, width }
+  needed = issue.capacity_needed(program, dimensions.width)
+  if needed > dimensions.capacity { fail QueueTooSmall { needed } }
+  Machine { program, dimensions }
 }
 
 // Shows each cycle to `watch`.
@@ -107,16 +107,19 @@ pub fn Machine.run(self, watch: fn(Cycle)) -> Finish fails Faulted | NoSingleAns
   }
 
   // The capacity that `load` asked for is all used, and never exceeded.
-  claim if succeeds { result.greatest_length == peak_length(@program, 0, @width) }
-  claim before show_cycle(cycle, _) { cycle.queue.size <= @capacity }
+  claim if succeeds {
+    result.greatest_length == peak_length(@program, 0, @dimensions.width)
+  }
+
+  claim before show_cycle(cycle, _) { cycle.queue.size <= @dimensions.capacity }
 
   // No cycle is wider than the machine.
   claim before show_cycle(cycle, _) {
-    if @width is some(most) { cycle.issued.size <= most }
+    if @dimensions.width is some(most) { cycle.issued.size <= most }
   }
 
   // Every cycle that's completed is shown, once and in order, and a fault is in the one after.
-  spec steps = steps_of(@program, [], 1, @width)
+  spec steps = steps_of(@program, [], 1, @dimensions.width)
   claim before show_cycle(cycle, _) { steps.get(show_cycle.calls.size) == cycle.step() }
   claim show_cycle.calls.size == steps.size
   claim if succeeds { result.cycle_count == steps.size }
@@ -130,16 +133,17 @@ pub fn Machine.run(self, watch: fn(Cycle)) -> Finish fails Faulted | NoSingleAns
     invariant 0 <= next <= @program.size and queue.size <= greatest_length
     invariant if leaves_one_value(@program, 0) { leaves_one_value(@program[next..], queue.size) }
     invariant queue_after(@program[next..], queue) == queue_after(@program, [])
-    invariant peak_length(@program, 0, @width)
-      == max(greatest_length, peak_length(@program[next..], queue.size, @width))
+    invariant peak_length(@program, 0, @dimensions.width)
+      == max(greatest_length, peak_length(@program[next..], queue.size, @dimensions.width))
     invariant every faulted: Faulted {
       is_first_fault(@program[next..], queue, faulted) == is_first_fault(@program, [], faulted)
     }
 
     invariant cycle_count == show_cycle.calls.size and cycle_count <= min(next, steps.size)
-    invariant steps[cycle_count..] == steps_of(@program[next..], queue, cycle_count + 1, @width)
+    invariant steps[cycle_count..]
+      == steps_of(@program[next..], queue, cycle_count + 1, @dimensions.width)
 
-    group = issue.next_group(@program[next..], queue.size, @width)
+    group = issue.next_group(@program[next..], queue.size, @dimensions.width)
     if group.size == 0 {
       fail Faulted { cycle: cycle_count + 1, instruction: @program[next], fault: :too_few_values }
     }

@@ -9,8 +9,8 @@ const difference_of_squares: List<Instruction> = [
   :binary(:mul),
 ]
 
-fn load(program: [Instruction], capacity: Int, width: Width? = none) -> Machine {
-  Machine.load(encoding.encode(program), capacity, width)
+fn load(program: [Instruction], capacity: Capacity, width: Width? = none) -> Machine {
+  Machine.load(encoding.encode(program), Dimensions { capacity, width })
 }
 
 fn queues(program: [Instruction], width: Width? = none) -> List<List<Int>> {

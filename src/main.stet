@@ -8,7 +8,7 @@ import ./assembler { BadInstruction, NoInstructions }
 import ./emulator
 import ./grammar
 import ./issue { Width }
-import ./machine { Fault, Faulted, NoSingleAnswer, QueueTooSmall }
+import ./machine { Capacity, Dimensions, Fault, Faulted, NoSingleAnswer, QueueTooSmall }
 import ./parser
 
 const no_answer_code: u8 = 1
@@ -19,8 +19,6 @@ const lost_output_code: u8 = 101  // It's the code that Stet itself gives lost o
 // Linux silently drops all but the first 4,095 bytes of a terminal's line. This is a little lower,
 // so that such a line is still refused after a few of its last characters have been erased.
 const max_typed_bytes = 4000
-
-type Capacity = Int where it >= 1, "has to be at least 1"
 
 // What the user writes in. Its name is the prompt.
 type Notation = formula | program
@@ -105,29 +103,29 @@ fn is_known_option(argument: Str) -> Bool {
 
 fn run(options: Options) -> u8 {
   notation: Notation = if options.program { :program } else { :formula }
+  dimensions = Dimensions { capacity: options.capacity, width: options.width }
   if options.text is some(argument) {
-    run_text(notation, argument.text(), options.capacity, options.width) catch e {
+    run_text(notation, argument.text(), dimensions) catch e {
       return report(no_answer_code, e.message)
     }
 
     0
   } else {
-    run_session(notation, options.capacity, options.width) catch e { report(io_error_code, "{e}") }
+    run_session(notation, dimensions) catch e { report(io_error_code, "{e}") }
   }
 }
 
 // Runs each line of standard input, and carries on past those with no answer. Returns the exit
 // code.
-fn run_session(notation: Notation, capacity: Capacity, width: Width?) -> u8 fails io.Error {
+fn run_session(notation: Notation, dimensions: Dimensions) -> u8 fails io.Error {
   // What's run is one whole line of what was just read, and never one that reaches the end of a
   // terminal's buffer of 4,095 bytes, since the rest of it may have been dropped.
-  claim before run_text(written_in, text, room, limit) {
+  claim before run_text(written_in, text, used) {
     last io.Reader.read_line returned some(received)
       and last line_at(received, start) returned line
       and text == line.utf8_lossy()
       and written_in == notation
-      and room == capacity
-      and limit == width
+      and used == dimensions
       and (start + line.size < 4095 or Terminal.is_terminal(:input) returned false)
   }
 
@@ -162,7 +160,7 @@ fn run_session(notation: Notation, capacity: Capacity, width: Width?) -> u8 fail
         Console.print("{notation.name}: {printf.replace_control_chars(text.replace("\t", " "))}")
       }
 
-      run_text(notation, text, capacity, width) catch e {
+      run_text(notation, text, dimensions) catch e {
         exit_code = report(no_answer_code, "line {line_number}: {e.message}")
       }
 
@@ -185,41 +183,40 @@ fn line_at(received: [u8], start: Size) -> [u8] {
 
 type NoAnswer { message: Text }
 
-fn run_text(notation: Notation, text: Str, capacity: Capacity, width: Width?) fails NoAnswer {
-  claim before run_formula(given, room, limit) {
-    notation is :formula and given == text and room == capacity and limit == width
+fn run_text(notation: Notation, text: Str, dimensions: Dimensions) fails NoAnswer {
+  claim before run_formula(given, used) {
+    notation is :formula and given == text and used == dimensions
   }
 
-  claim before run_program(given, room, limit) {
-    notation is :program and given == text and room == capacity and limit == width
+  claim before run_program(given, used) {
+    notation is :program and given == text and used == dimensions
   }
 
   match notation {
-    :formula => run_formula(text, capacity, width)
-    :program => run_program(text, capacity, width)
+    :formula => run_formula(text, dimensions)
+    :program => run_program(text, dimensions)
   }
 }
 
-fn run_formula(text: Str, capacity: Capacity, width: Width?) fails NoAnswer {
+fn run_formula(text: Str, dimensions: Dimensions) fails NoAnswer {
   claim never panics
 
   // What's run is the parsed text, unchanged, at the capacity and the width that were asked for.
-  claim before emulator.emulate(formula, room, limit) {
+  claim before emulator.emulate(formula, used) {
     parser.parse(text) returned formula
       and grammar.meaning_of(text) is some(expression)
       and formula.value() == expression.value()
-      and room == capacity
-      and limit == width
+      and used == dimensions
   }
 
   claim emulator.emulate.calls.size == if grammar.meaning_of(text) is none { 0 } else { 1 }
   claim succeeds == (emulator.emulate returned _)
   claim never uses Console except [emulator.emulate]
 
-  emulator.emulate(parser.parse(text), capacity, width) catch failure {
+  emulator.emulate(parser.parse(text), dimensions) catch failure {
     message = match failure {
       scan.ParseError(e) => "{position_of(e)}: {e.message}"
-      QueueTooSmall(e) => refusal_message(:formula, e, capacity)
+      QueueTooSmall(e) => refusal_message(:formula, e, dimensions.capacity)
       Faulted(e) => fault_message(e)
       NoSingleAnswer(e) => values_left_message(e)
     }
@@ -228,25 +225,23 @@ fn run_formula(text: Str, capacity: Capacity, width: Width?) fails NoAnswer {
   }
 }
 
-fn run_program(text: Str, capacity: Capacity, width: Width?) fails NoAnswer {
+fn run_program(text: Str, dimensions: Dimensions) fails NoAnswer {
   claim never panics
 
   // What's run is what the text spells, at the capacity and the width that were asked for.
-  claim before emulator.emulate_program(instructions, room, limit) {
-    assembler.are_spelled(assembler.items_of(text), instructions)
-      and room == capacity
-      and limit == width
+  claim before emulator.emulate_program(instructions, used) {
+    assembler.are_spelled(assembler.items_of(text), instructions) and used == dimensions
   }
 
   claim emulator.emulate_program.calls.size == if assembler.assemble(text) fails _ { 0 } else { 1 }
   claim succeeds == (emulator.emulate_program returned _)
   claim never uses Console except [emulator.emulate_program]
 
-  emulator.emulate_program(assembler.assemble(text), capacity, width) catch failure {
+  emulator.emulate_program(assembler.assemble(text), dimensions) catch failure {
     message: Text = match failure {
       BadInstruction(e) => "instruction {e.number}: {e.mistake.message}"
       NoInstructions(_) => "the program has no instructions"
-      QueueTooSmall(e) => refusal_message(:program, e, capacity)
+      QueueTooSmall(e) => refusal_message(:program, e, dimensions.capacity)
       Faulted(e) => fault_message(e)
       NoSingleAnswer(e) => values_left_message(e)
     }

@@ -138,7 +138,7 @@ fn add_values(edit line: Text, values: [Int]) {
 pub fn print_summary(finish: Finish, code_size: Int, machine: Machine) {
   claim io.printed() == summary_lines(
     finish.answer, code_size, machine.program.size, finish.cycle_count, finish.greatest_length,
-    machine.capacity, machine.width,
+    machine.dimensions.capacity, machine.dimensions.width,
   )
 
   Console.print("")
@@ -146,7 +146,7 @@ pub fn print_summary(finish: Finish, code_size: Int, machine: Machine) {
   Console.print(
     "code size: {code_size.with_noun("byte")}, {machine.program.size.with_noun("instruction")}"
   )
-  at_width: Text = if machine.width is some(width) { " at width {width}" } else { "" }
+  at_width: Text = if machine.dimensions.width is some(width) { " at width {width}" } else { "" }
   Console.print("cycles: {finish.cycle_count}{at_width}")
-  Console.print("greatest queue length: {finish.greatest_length} of {machine.capacity}")
+  Console.print("greatest queue length: {finish.greatest_length} of {machine.dimensions.capacity}")
 }
