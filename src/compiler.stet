@@ -10,9 +10,9 @@ import ./packed { PackedProgram }
 part proofs/compiler
 
 // The levels lie end to end in `instructions`.
-pub data Program { instructions: PackedProgram, level_sizes: List<Size> }
+pub data Compiled { instructions: PackedProgram, level_sizes: List<Size> }
 
-pub fn compile(formula: Formula) -> Program {
+pub fn compile(formula: Formula) -> Compiled {
   claim terminates
   claim never panics
 
@@ -115,7 +115,7 @@ pub fn compile(formula: Formula) -> Program {
   }
 
   proof tally_at_end(formula, use_counts)
-  Program { instructions, level_sizes: level_sizes.into_list() }
+  Compiled { instructions, level_sizes: level_sizes.into_list() }
 }
 
 // Whether these are the sizes of levels that take a row of `queued` values down to the answer.

@@ -1,11 +1,11 @@
 // Takes a formula or a student's program through the machine, and prints what happens.
+import ./capacity { peak_length }
 import ./compiler
 import ./decompiler
 import ./encoding { bytes_of }
 import ./formula { Formula }
 import ./grammar
 import ./instruction { Instruction, leaves_one_value, outcome, queue_after, worked_out }
-import ./issue { peak_length }
 import ./machine {
   Dimensions, Faulted, Machine, NoSingleAnswer, QueueTooSmall, is_first_fault, steps_of,
 }
@@ -21,7 +21,7 @@ pub fn emulate(formula: Formula, dimensions: Dimensions)
 
   // At any width, the answer equals direct evaluation, and the machine only faults if that would
   // too.
-  claim before print_summary(finish, _, _) { formula.value() == finish.answer }
+  claim before print_summary(finish, _) { formula.value() == finish.answer }
   claim if succeeds { print_summary called }
   claim if fails Faulted(faulted) { formula.value() is none and faulted.fault != :too_few_values }
   claim never fails NoSingleAnswer(_)
@@ -62,28 +62,23 @@ pub fn emulate(formula: Formula, dimensions: Dimensions)
   }
 
   claim print_summary.calls.size == if succeeds { 1 } else { 0 }
-  claim before print_summary(finish, code_size, loaded) {
+  claim before print_summary(finish, loaded) {
     print_listing_with_levels called
       and print_cycle.calls.size == steps.size
       and finish.cycle_count == steps.size
       and finish.greatest_length == peak_length(instructions, 0, dimensions.width)
-      and code_size == instructions.flat_map(bytes_of).size
+      and loaded.code_size == instructions.flat_map(bytes_of).size
       and loaded.program == instructions
       and loaded.dimensions == dimensions
   }
 
   claim never uses Console except [print_listing_with_levels, print_cycle, print_summary]
 
-  program = compiler.compile(formula)
-
-  // Unpacked, a program that doesn't fit could take all the memory that there is.
-  needed = program.instructions.capacity_needed(dimensions.width)
-  if needed > dimensions.capacity { fail QueueTooSmall { needed } }
-  code = encoding.encode(program.instructions.unpack())
-  machine = Machine.load(code, dimensions)
-  print_listing_with_levels(machine.program, program.level_sizes)
+  compiled = compiler.compile(formula)
+  machine = Machine.load(:packed(compiled.instructions), dimensions)
+  print_listing_with_levels(machine.program, compiled.level_sizes)
   finish = machine.run(cycle => print_cycle(cycle))
-  print_summary(finish, code.size, machine)
+  print_summary(finish, machine)
 }
 
 // Runs a student's program exactly as it's written.
@@ -92,7 +87,7 @@ pub fn emulate_program(instructions: [Instruction], dimensions: Dimensions)
   claim never panics
 
   // At any width, it ends as it would if its instructions ran one at a time.
-  claim before print_summary(finish, _, _) { outcome(instructions, []) == finish.answer }
+  claim before print_summary(finish, _) { outcome(instructions, []) == finish.answer }
   claim if fails Faulted(_) | NoSingleAnswer(_) { outcome(instructions, []) is none }
   claim if fails NoSingleAnswer(e) {
     queue_after(instructions, []) is some(left) and left.size == e.values_left
@@ -138,11 +133,11 @@ pub fn emulate_program(instructions: [Instruction], dimensions: Dimensions)
   }
 
   claim print_summary.calls.size == if succeeds { 1 } else { 0 }
-  claim before print_summary(finish, code_size, loaded) {
+  claim before print_summary(finish, loaded) {
     print_cycle.calls.size == steps.size
       and finish.cycle_count == steps.size
       and finish.greatest_length == needed
-      and code_size == instructions.flat_map(bytes_of).size
+      and loaded.code_size == instructions.flat_map(bytes_of).size
       and loaded.program == instructions
       and loaded.dimensions == dimensions
   }
@@ -154,10 +149,9 @@ pub fn emulate_program(instructions: [Instruction], dimensions: Dimensions)
     print_summary,
   ]
 
-  code = encoding.encode(instructions)
-  machine = Machine.load(code, dimensions)
+  machine = Machine.load(:unpacked(instructions), dimensions)
   print_listing_without_levels(machine.program)
   if decompiler.decompile(machine.program) is some(formula) { print_formula(formula) }
   finish = machine.run(cycle => print_cycle(cycle))
-  print_summary(finish, code.size, machine)
+  print_summary(finish, machine)
 }

@@ -1,5 +1,5 @@
 // Decides which instructions share a cycle. That depends on the width and on how many values are
-// queued, and not on what they are, so the capacity that a program needs is known before it runs.
+// queued, and not on what they are.
 import ./instruction { Instruction, leaves_one_value }
 
 // The most instructions that a cycle may issue. Where it's none, there's no limit.
@@ -10,6 +10,12 @@ pub data Group { size: Size, takes: Size }
 
 pub spec fn taken_by(instructions: [Instruction]) -> Int {
   instructions.sum(instruction => instruction.takes())
+}
+
+// Whether an instruction issues in a cycle that has `issued` so far, or has to wait for the next.
+// `ready` counts the values from earlier cycles that this one hasn't taken.
+pub fn joins_cycle(instruction: Instruction, issued: Int, ready: Int, width: Width?) -> Bool {
+  width != issued and instruction.has_operands(ready)
 }
 
 // Returns the group at the start of `program`, for a cycle that begins with `queued` values.
@@ -30,84 +36,12 @@ pub fn next_group(program: [Instruction], queued: Size, width: Width?) -> Group 
   for at, instruction in program {
     invariant ready_count(program, queued) == at + ready_count(program[at..], queued - takes)
 
-    if width == at or not instruction.has_operands(queued - takes) {
-      return Group { size: at, takes }
-    }
+    if not joins_cycle(instruction, at, queued - takes, width) { return Group { size: at, takes } }
 
     takes += instruction.takes()
   }
 
   Group { size: program.size, takes }
-}
-
-// A group takes all its operands before it appends any result, so the queue is never longer during
-// a cycle than it is before or after it. A width moves the ends of the cycles, so it can raise the
-// need or lower it.
-pub fn capacity_needed(program: [Instruction], width: Width?) -> Size {
-  claim result == peak_length(program, 0, width)
-
-  var next = 0, queued: Size = 0, greatest: Size = 0
-  loop {
-    invariant 0 <= next <= program.size and queued <= greatest
-    invariant peak_length(program, 0, width)
-      == max(greatest, peak_length(program[next..], queued, width))
-
-    group = next_group(program[next..], queued, width)
-    if group.size == 0 { return greatest }
-    next += group.size
-    queued += group.size - group.takes
-    greatest = max(greatest, queued)
-  }
-}
-
-// Works out the same need from one instruction at a time, for a program that's too long to hold.
-pub type Gauge {
-  width: Width?,
-  ready: Size = 0,     // The values from earlier cycles that this one hasn't taken.
-  issued: Size = 0,    // This cycle's instructions so far, each of which has appended a value.
-  greatest: Size = 0,  // The greatest length that an earlier cycle left.
-}
-  claim @ready + @issued <= 1 << 56
-  claim if @width is some(most) { @issued <= most }
-
-pub spec fn Gauge.length(self) -> Int { @ready + @issued }
-
-// The need of the whole program, if `rest` is what's still to come.
-pub spec fn Gauge.need_with(self, rest: [Instruction]) -> Int {
-  ready = ready_count(rest, @ready)
-  size = if @width is some(most) { min(ready, most - @issued) } else { ready }
-  max(@greatest, peak_length(rest[size..], @length() - taken_by(rest[..size]) + size, @width))
-}
-
-pub fn Gauge.new(width: Width?) -> Gauge {
-  claim result.length() == 0
-  claim every program: [Instruction] { result.need_with(program) == peak_length(program, 0, width) }
-
-  Gauge { width }
-}
-
-// `rest` is what comes after the instruction.
-pub fn Gauge.issue(edit self, instruction: Instruction, rest: ProofOnly<[Instruction]>) {
-  proved require instruction.needs() <= @length() and @length() - instruction.takes() < 1 << 56
-  claim never panics
-  claim @length() == (old self).length() - instruction.takes() + 1
-  claim @need_with(rest) == (old self).need_with([instruction] + rest)
-
-  if @width == @issued or not instruction.has_operands(@ready) {
-    @ready += @issued
-    @issued = 0
-    @greatest = max(@greatest, @ready)
-  }
-
-  @ready -= instruction.takes()
-  @issued += 1
-}
-
-// The need of a program that ends here.
-pub fn Gauge.need(self) -> Size {
-  claim result == @need_with([])
-
-  max(@greatest, @ready + @issued)
 }
 
 pub spec fn group_size(program: [Instruction], queued: Int, width: Width?) -> Int {
@@ -118,20 +52,11 @@ pub spec fn group_size(program: [Instruction], queued: Int, width: Width?) -> In
 }
 
 // How many instructions at the start of the program have all their operands among `queued` values.
-spec fn ready_count(program: [Instruction], queued: Int) -> Int {
+pub spec fn ready_count(program: [Instruction], queued: Int) -> Int {
   claim 0 <= result <= program.size
 
   first = program.first() else return 0
   if first.needs() > queued { 0 } else { 1 + ready_count(program[1..], queued - first.takes()) }
-}
-
-// The greatest length of a queue that has `queued` values now, until the program ends.
-pub spec fn peak_length(program: [Instruction], queued: Int, width: Width?) -> Int {
-  claim result >= queued
-
-  size = group_size(program, queued, width)
-  if size == 0 { return queued }
-  max(queued, peak_length(program[size..], queued - taken_by(program[..size]) + size, width))
 }
 
 pub proof fn leaves_one_after(program: [Instruction], split: Int, queued: Int) {

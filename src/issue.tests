@@ -18,17 +18,6 @@ test "the farthest copy waits like any other" {
   expect next_group([:load(1), :copy(Int.max_value())], 3, none).size == 1
 }
 
-test "a cycle's results can use the room that its operands leave" {
-  // The second cycle is `neg, load 4, add`. One at a time, those would need room for four values.
-  expect capacity_needed([:load(1), :load(2), :load(3), :negate, :load(4), add, add, add], none)
-    == 3
-}
-
-test "a copy takes room" {
-  expect capacity_needed([:load(1)], none) == 1
-  expect capacity_needed([:load(1), :copy(0), :copy(0), add, add], none) == 3
-}
-
 test "a group stops at the width" {
   program: List<Instruction> = [add, :negate, :load(1), :rotate]
   expect next_group(program, 4, 1) == Group { size: 1, takes: 2 }
@@ -38,18 +27,4 @@ test "a group stops at the width" {
 
 test "an instruction waits for its operands even if the width has room for it" {
   expect next_group([add, add, :load(1)], 3, 2) == Group { size: 1, takes: 2 }
-}
-
-test "a width can raise the capacity that's needed" {
-  // At width 2, a cycle ends after `load 5`, before the add has made room.
-  program: List<Instruction> = [:load(1), :load(2), :load(3), :load(4), :negate, :load(5), add]
-  expect capacity_needed(program, none) == 4
-  expect capacity_needed(program, each(1, 2)) == 5
-}
-
-test "a width can lower the capacity that's needed" {
-  // At width 2, `load 3` is held back, and the add makes room for it.
-  program: List<Instruction> = [:load(1), :load(2), :load(3), add, add]
-  expect capacity_needed(program, none) == 3
-  expect capacity_needed(program, 2) == 2
 }

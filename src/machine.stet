@@ -1,8 +1,11 @@
 // The processor, which runs a program one cycle at a time.
 import ./arithmetic { ArithmeticFault, Operator }
+import ./capacity { capacity_needed, peak_length }
 import ./encoding
 import ./instruction { Instruction, leaves_one_value, outcome, queue_after, run_in_two_parts }
-import ./issue { Width, group_size, peak_length, taken_by }
+import ./issue { Width, group_size, taken_by }
+import ./packed
+import ./program { Program }
 
 // How many values the queue holds.
 pub type Capacity = Int where it >= 1, "has to be at least 1"
@@ -55,32 +58,38 @@ pub spec fn fault_of(instruction: Instruction, queue: [Int]) -> Fault {
   }
 }
 
-// A machine with a program loaded. It decodes the whole program once, as it loads it.
-pub type Machine { pub readonly program: List<Instruction>, pub readonly dimensions: Dimensions }
+// A machine with a program loaded.
+pub type Machine {
+  pub readonly program: List<Instruction>,
+  pub readonly code_size: Size,
+  pub readonly dimensions: Dimensions,
+}
   claim peak_length(@program, 0, @dimensions.width) <= @dimensions.capacity
+  claim @code_size == @program.flat_map(encoding.bytes_of).size
 
-// The code has to come from `encoding.encode`.
-pub fn Machine.load(code: [u8], dimensions: Dimensions) -> Machine fails QueueTooSmall {
-  proved require any original: List<Instruction> { code == original.flat_map(encoding.bytes_of) }
+pub fn Machine.load(take program: Program, dimensions: Dimensions) -> Machine fails QueueTooSmall {
   claim terminates
   claim never panics
 
-  // An encoded program is loaded as it was, or else refused because it needs more room.
-  claim every original: List<Instruction> {
-    if code == original.flat_map(encoding.bytes_of) {
-      if fails QueueTooSmall(refusal) {
-        refusal.needed == peak_length(original, 0, dimensions.width)
-          and refusal.needed > dimensions.capacity
-      } else {
-        succeeds and result.program == original and result.dimensions == dimensions
-      }
-    }
+  // A program is loaded as it was, or else refused because it needs more room.
+  spec instructions = (old program).items()
+  claim if fails QueueTooSmall(refusal) {
+    refusal.needed == peak_length(instructions, 0, dimensions.width)
+      and refusal.needed > dimensions.capacity
+  } else {
+    succeeds and result.program == instructions and result.dimensions == dimensions
   }
 
-  program = encoding.decode(code) catch _ { panic("the code isn't an encoded program") }
-  needed = issue.capacity_needed(program, dimensions.width)
+  // Unpacked, a program that doesn't fit could take all the memory that there is.
+  claim if fails { packed.PackedProgram.unpack never called }
+
+  needed = capacity_needed(program, dimensions.width)
   if needed > dimensions.capacity { fail QueueTooSmall { needed } }
-  Machine { program, dimensions }
+
+  // What runs is decoded from the machine code, just once.
+  code = program.encode()
+  decoded = encoding.decode(code) catch _ { panic("the code isn't an encoded program") }
+  Machine { program: decoded, code_size: code.size, dimensions }
 }
 
 // Shows each cycle to `watch`.

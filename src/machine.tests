@@ -10,7 +10,7 @@ const difference_of_squares: List<Instruction> = [
 ]
 
 fn load(program: [Instruction], capacity: Capacity, width: Width? = none) -> Machine {
-  Machine.load(encoding.encode(program), Dimensions { capacity, width })
+  Machine.load(:unpacked(program), Dimensions { capacity, width })
 }
 
 fn queues(program: [Instruction], width: Width? = none) -> List<List<Int>> {

@@ -135,17 +135,16 @@ fn add_values(edit line: Text, values: [Int]) {
   }
 }
 
-pub fn print_summary(finish: Finish, code_size: Int, machine: Machine) {
+pub fn print_summary(finish: Finish, machine: Machine) {
   claim io.printed() == summary_lines(
-    finish.answer, code_size, machine.program.size, finish.cycle_count, finish.greatest_length,
-    machine.dimensions.capacity, machine.dimensions.width,
+    finish.answer, machine.code_size, machine.program.size, finish.cycle_count,
+    finish.greatest_length, machine.dimensions.capacity, machine.dimensions.width,
   )
 
   Console.print("")
   Console.print("answer: {finish.answer}")
-  Console.print(
-    "code size: {code_size.with_noun("byte")}, {machine.program.size.with_noun("instruction")}"
-  )
+  bytes = machine.code_size.with_noun("byte")
+  Console.print("code size: {bytes}, {machine.program.size.with_noun("instruction")}")
   at_width: Text = if machine.dimensions.width is some(width) { " at width {width}" } else { "" }
   Console.print("cycles: {finish.cycle_count}{at_width}")
   Console.print("greatest queue length: {finish.greatest_length} of {machine.dimensions.capacity}")

@@ -2,8 +2,7 @@
 //
 // A value that waits rotates once in each level, so a formula of n operations can have about n * n
 // rotations. It only has about n other instructions, so in this form its program is always small.
-import ./instruction { Instruction, leaves_one_value }
-import ./issue { Gauge, Width, peak_length }
+import ./instruction { Instruction }
 
 // An instruction, and how many rotations follow it.
 pub data Segment { instruction: Instruction, rotations: Size }
@@ -20,12 +19,12 @@ pub spec fn PackedProgram.items(self) -> [Instruction] {
   rotations(@first_rotations) + items_of(@segments.items())
 }
 
-spec fn items_of(segments: [Segment]) -> [Instruction] {
+pub spec fn items_of(segments: [Segment]) -> [Instruction] {
   first = segments.first() else return []
   [first.instruction] + rotations(first.rotations) + items_of(segments[1..])
 }
 
-spec fn rotations(count: Int) -> [Instruction] {
+pub spec fn rotations(count: Int) -> [Instruction] {
   claim result.size == max(count, 0) and every instruction in result { instruction is :rotate }
 
   if count <= 0 { [] } else { [Instruction.rotate] + rotations(count - 1) }
@@ -46,39 +45,6 @@ pub fn PackedProgram.push_front(edit self, instruction: Instruction) {
     @segments.push_front(Segment { instruction, rotations: @first_rotations })
     @first_rotations = 0
   }
-}
-
-pub fn PackedProgram.capacity_needed(self, width: Width?) -> Size {
-  proved require leaves_one_value(@items(), 0)
-  claim never allocates
-  claim never panics
-  claim result == peak_length(@items(), 0, width)
-
-  // Nothing can rotate before the first load, so `first_rotations` is 0.
-  var gauge = Gauge.new(width)
-  for at, segment in @segments {
-    invariant is_partway(gauge, items_of(@segments.items()[at..]), peak_length(@items(), 0, width))
-
-    spec later = items_of(@segments.items()[at + 1..])
-    spec rest = rotations(segment.rotations) + later
-    gauge.issue(segment.instruction, proof_only(rest))
-    for done in 0..segment.rotations {
-      invariant is_partway(
-        gauge,
-        rotations(segment.rotations - done) + later,
-        peak_length(@items(), 0, width),
-      )
-
-      gauge.issue(:rotate, proof_only(rotations(segment.rotations - done - 1) + later))
-    }
-  }
-
-  gauge.need()
-}
-
-// Whether `rest` can run from where the gauge is, and would bring it to this need.
-spec fn is_partway(gauge: Gauge, rest: [Instruction], need: Int) -> Bool {
-  leaves_one_value(rest, gauge.length()) and gauge.need_with(rest) == need
 }
 
 pub fn PackedProgram.unpack(take self) -> List<Instruction> {
