@@ -56,7 +56,8 @@ type Gauge {
   issued: Size = 0,    // This cycle's instructions so far, each of which has appended a value.
   greatest: Size = 0,  // The greatest length that an earlier cycle left.
 }
-  claim @ready + @issued <= 1 << 56
+  // The queue's length has to fit in a Size too.
+  claim @ready + @issued <= Size.largest()
   claim if @width is some(most) { @issued <= most }
 
 fn Gauge.new(width: Width?) -> Gauge {
@@ -70,7 +71,8 @@ fn Gauge.length(self) -> Size { @ready + @issued }
 
 // `rest` is what comes after the instruction.
 fn Gauge.issue(edit self, instruction: Instruction, rest: ProofOnly<[Instruction]>) {
-  proved require instruction.needs() <= @length() and @length() - instruction.takes() < 1 << 56
+  proved require instruction.needs() <= @length()
+    and @length() - instruction.takes() < Size.largest()
   claim never panics
   claim @length() == (old self).length() - instruction.takes() + 1
   claim @need_with(rest) == (old self).need_with([instruction] + rest)

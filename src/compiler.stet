@@ -55,7 +55,10 @@ pub fn compile(formula: Formula) -> Compiled {
     // Each segment supplies a use, and so does each level, which ends any run of rotations.
     invariant max(instructions.segments.size, level_sizes.size) + use_counts.sum()
       <= 2 * formula.nodes.size + 1
-    invariant instructions.first_rotations <= 1 << 48
+
+    // So the run at the front lies within one level, which is no longer than a list can be. Even
+    // with the next level's rotations, its count fits in a Size.
+    invariant instructions.first_rotations <= Size.max_items()
 
     spec later_levels = instructions.items()
     spec uses_left = use_counts.sum()
@@ -82,7 +85,7 @@ pub fn compile(formula: Formula) -> Compiled {
       )
       invariant instructions.segments.size + use_counts.sum() <= 2 * formula.nodes.size + 1
       invariant instructions.first_rotations
-        <= results.size - at + if use_counts.sum() < uses_left { 0 } else { 1 << 48 }
+        <= results.size - at + if use_counts.sum() < uses_left { 0 } else { Size.max_items() }
 
       spec counts = use_counts
       instruction = instruction_for(formula, id, edit use_counts, edit operands)

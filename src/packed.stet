@@ -31,7 +31,7 @@ pub spec fn rotations(count: Int) -> [Instruction] {
 }
 
 pub fn PackedProgram.push_front(edit self, instruction: Instruction) {
-  proved require @first_rotations < 1 << 56
+  proved require @first_rotations < Size.largest()  // One more still has to fit in a Size.
   claim @items() == [instruction] + (old self).items()
   claim if instruction is :rotate {
     @first_rotations == old @first_rotations + 1 and @segments.size == old @segments.size

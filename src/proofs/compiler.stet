@@ -295,7 +295,8 @@ proof fn progress_back(
 
 // The latest node in a row has no user that's still to be computed, so it doesn't have to wait.
 proof fn some_value_is_ready(formula: Formula, counts: [Int], row: [NodeId]) {
-  require is_tally(formula, counts, row), row.size <= 1 << 48
+  require is_tally(formula, counts, row)
+  require row.size <= Size.max_items()  // `max` is ordinary code, so it takes no longer list.
   claim row.is_empty() or not are_all_waiting(row, counts)
   claim counts.sum() >= 0
 
