@@ -5,7 +5,7 @@ import printf
 import scan
 import system
 import ./assembler { BadInstruction, NoInstructions }
-import ./emulator
+import ./emulator { Source }
 import ./grammar
 import ./issue { Width }
 import ./machine { Capacity, Dimensions, Fault, Faulted, NoSingleAnswer, QueueTooSmall }
@@ -130,7 +130,6 @@ fn run_session(notation: Notation, dimensions: Dimensions) -> u8 fails io.Error 
   }
 
   claim never uses emulator.emulate except [run_text]
-  claim never uses emulator.emulate_program except [run_text]
 
   is_typed = Terminal.is_terminal(:input)
   is_interactive = is_typed and Terminal.is_terminal(:output)
@@ -184,78 +183,54 @@ fn line_at(received: [u8], start: Size) -> [u8] {
 type NoAnswer { message: Text }
 
 fn run_text(notation: Notation, text: Str, dimensions: Dimensions) fails NoAnswer {
-  claim before run_formula(given, used) {
-    notation is :formula and given == text and used == dimensions
-  }
-
-  claim before run_program(given, used) {
-    notation is :program and given == text and used == dimensions
-  }
-
-  match notation {
-    :formula => run_formula(text, dimensions)
-    :program => run_program(text, dimensions)
-  }
-}
-
-fn run_formula(text: Str, dimensions: Dimensions) fails NoAnswer {
   claim never panics
 
-  // What's run is the parsed text, unchanged, at the capacity and the width that were asked for.
-  claim before emulator.emulate(formula, used) {
-    parser.parse(text) returned formula
-      and grammar.meaning_of(text) is some(expression)
-      and formula.value() == expression.value()
-      and used == dimensions
+  // What's run is the text as it was read, unchanged, on the machine that was asked for.
+  claim before emulator.emulate(source, used) {
+    used == dimensions and match source {
+      :formula(formula) => notation is :formula
+        and parser.parse(text) returned formula
+        and grammar.meaning_of(text) is some(expression)
+        and formula.value() == expression.value()
+      :program(instructions) =>
+        notation is :program and assembler.are_spelled(assembler.items_of(text), instructions)
+    }
   }
 
-  claim emulator.emulate.calls.size == if grammar.meaning_of(text) is none { 0 } else { 1 }
+  // It's run once if it can be read, and nothing else is printed.
+  spec is_unreadable = match notation {
+    :formula => grammar.meaning_of(text) is none
+    :program => assembler.assemble(text) fails _
+  }
+
+  claim emulator.emulate.calls.size == if is_unreadable { 0 } else { 1 }
   claim succeeds == (emulator.emulate returned _)
   claim never uses Console except [emulator.emulate]
 
-  emulator.emulate(parser.parse(text), dimensions) catch failure {
-    message = match failure {
+  emulator.emulate(read_source(notation, text), dimensions) catch failure {
+    message: Text = match failure {
       scan.ParseError(e) => "{position_of(e)}: {e.message}"
-      QueueTooSmall(e) => refusal_message(:formula, e, dimensions.capacity)
-      Faulted(e) => fault_message(e)
-      NoSingleAnswer(e) => values_left_message(e)
+      BadInstruction(e) => "instruction {e.number}: {e.mistake.message}"
+      NoInstructions(_) => "the program has no instructions"
+      QueueTooSmall(e) => refusal_message(notation, e, dimensions.capacity)
+      Faulted(e) => "{e.instruction} faulted in cycle {e.cycle}: {reason_for(e.fault)}"
+      NoSingleAnswer(e) =>
+        "the program leaves {e.values_left} values, but an answer needs exactly 1"
     }
 
     fail NoAnswer { message }
   }
 }
 
-fn run_program(text: Str, dimensions: Dimensions) fails NoAnswer {
-  claim never panics
-
-  // What's run is what the text spells, at the capacity and the width that were asked for.
-  claim before emulator.emulate_program(instructions, used) {
-    assembler.are_spelled(assembler.items_of(text), instructions) and used == dimensions
-  }
-
-  claim emulator.emulate_program.calls.size == if assembler.assemble(text) fails _ { 0 } else { 1 }
-  claim succeeds == (emulator.emulate_program returned _)
-  claim never uses Console except [emulator.emulate_program]
-
-  emulator.emulate_program(assembler.assemble(text), dimensions) catch failure {
-    message: Text = match failure {
-      BadInstruction(e) => "instruction {e.number}: {e.mistake.message}"
-      NoInstructions(_) => "the program has no instructions"
-      QueueTooSmall(e) => refusal_message(:program, e, dimensions.capacity)
-      Faulted(e) => fault_message(e)
-      NoSingleAnswer(e) => values_left_message(e)
-    }
-
-    fail NoAnswer { message }
+fn read_source(notation: Notation, text: Str) -> Source {
+  match notation {
+    :formula => :formula(parser.parse(text))
+    :program => :program(assembler.assemble(text))
   }
 }
 
 fn refusal_message(notation: Notation, refusal: QueueTooSmall, capacity: Capacity) -> Text {
   "this {notation.name} needs a queue capacity of {refusal.needed}, but --capacity is {capacity}"
-}
-
-fn fault_message(faulted: Faulted) -> Text {
-  "{faulted.instruction} faulted in cycle {faulted.cycle}: {reason_for(faulted.fault)}"
 }
 
 fn reason_for(fault: Fault) -> Str {
@@ -264,10 +239,6 @@ fn reason_for(fault: Fault) -> Str {
     :arithmetic(:division_by_zero) => "division by zero"
     :arithmetic(:overflow) => "a result doesn't fit in 64 bits"
   }
-}
-
-fn values_left_message(ending: NoSingleAnswer) -> Text {
-  "the program leaves {ending.values_left} values, but an answer needs exactly 1"
 }
 
 fn position_of(error: scan.ParseError) -> Text {
