@@ -1,27 +1,18 @@
-// The command line, its messages and its exit codes.
+// The command line and standard input.
 import cli
 import io
 import printf
-import scan
-import system
-import ./assembler { BadInstruction, NoInstructions }
-import ./emulator { Source }
+import ./assembler
+import ./emulator
 import ./grammar
 import ./issue { Width }
-import ./machine { Capacity, Dimensions, Fault, Faulted, NoSingleAnswer, QueueTooSmall }
-import ./parser
-
-const no_answer_code: u8 = 1
-const wrong_option_code: u8 = 2
-const io_error_code: u8 = 2
-const lost_output_code: u8 = 101  // It's the code that Stet itself gives lost output.
+import ./machine { Capacity, Dimensions }
+import ./messages { io_error_code, lost_output_code, no_answer_code, report, wrong_option_code }
+import ./runner { Notation, run_text }
 
 // Linux silently drops all but the first 4,095 bytes of a terminal's line. This is a little lower,
 // so that such a line is still refused after a few of its last characters have been erased.
 const max_typed_bytes = 4000
-
-// What the user writes in. Its name is the prompt.
-type Notation = formula | program
 
 // Runs an integer formula on a queue machine, and shows the queue after each cycle, front first.
 // With no FORMULA, it reads one from each line of standard input.
@@ -46,16 +37,14 @@ fn main() -> u8 {
   claim if Stdout.flush returned :failed(_) { result == lost_output_code }
 
   if first_unknown_option() is some(typed) {
-    return report(wrong_option_code, "unknown option {typed} (see --help)")
+    return report(wrong_option_code, messages.unknown_option(typed))
   }
 
   options = cli.read<Options>("queue-machine") catch e { return cli.report(e) }
   exit_code = run(options)
 
   // Stet only reports lost output by itself if the exit code is 0.
-  if Stdout.flush() is :failed(_) {
-    return report(lost_output_code, "couldn't write all of standard output")
-  }
+  if Stdout.flush() is :failed(_) { return report(lost_output_code, messages.lost_output) }
 
   exit_code
 }
@@ -146,10 +135,7 @@ fn run_session(notation: Notation, dimensions: Dimensions) -> u8 fails io.Error 
       start = end + 1
       line_number += 1
       if is_typed and end > max_typed_bytes {
-        exit_code = report(
-          no_answer_code,
-          "line {line_number}: a terminal may cut a line this long, so pipe it in from a file",
-        )
+        exit_code = report(no_answer_code, "line {line_number}: {messages.cut_line}")
         continue
       }
 
@@ -178,73 +164,4 @@ fn line_at(received: [u8], start: Size) -> [u8] {
   claim received[start..] == result or received[start..].starts_with(result + ['\r'])
 
   received[start..].cut('\r').0
-}
-
-type NoAnswer { message: Text }
-
-fn run_text(notation: Notation, text: Str, dimensions: Dimensions) fails NoAnswer {
-  claim never panics
-
-  // What's run is the text as it was read, unchanged, on the machine that was asked for.
-  claim before emulator.emulate(source, used) {
-    used == dimensions and match source {
-      :formula(formula) => notation is :formula
-        and parser.parse(text) returned formula
-        and grammar.meaning_of(text) is some(expression)
-        and formula.value() == expression.value()
-      :program(instructions) =>
-        notation is :program and assembler.are_spelled(assembler.items_of(text), instructions)
-    }
-  }
-
-  // It's run once if it can be read, and nothing else is printed.
-  spec is_unreadable = match notation {
-    :formula => grammar.meaning_of(text) is none
-    :program => assembler.assemble(text) fails _
-  }
-
-  claim emulator.emulate.calls.size == if is_unreadable { 0 } else { 1 }
-  claim succeeds == (emulator.emulate returned _)
-  claim never uses Console except [emulator.emulate]
-
-  emulator.emulate(read_source(notation, text), dimensions) catch failure {
-    message: Text = match failure {
-      scan.ParseError(e) => "{position_of(e)}: {e.message}"
-      BadInstruction(e) => "instruction {e.number}: {e.mistake.message}"
-      NoInstructions(_) => "the program has no instructions"
-      QueueTooSmall(e) => refusal_message(notation, e, dimensions.capacity)
-      Faulted(e) => "{e.instruction} faulted in cycle {e.cycle}: {reason_for(e.fault)}"
-      NoSingleAnswer(e) =>
-        "the program leaves {e.values_left} values, but an answer needs exactly 1"
-    }
-
-    fail NoAnswer { message }
-  }
-}
-
-fn read_source(notation: Notation, text: Str) -> Source {
-  match notation {
-    :formula => :formula(parser.parse(text))
-    :program => :program(assembler.assemble(text))
-  }
-}
-
-fn refusal_message(notation: Notation, refusal: QueueTooSmall, capacity: Capacity) -> Text {
-  "this {notation.name} needs a queue capacity of {refusal.needed}, but --capacity is {capacity}"
-}
-
-fn reason_for(fault: Fault) -> Str {
-  match fault {
-    :too_few_values => "too few values in the queue"
-    :arithmetic(:division_by_zero) => "division by zero"
-    :arithmetic(:overflow) => "a result doesn't fit in 64 bits"
-  }
-}
-
-fn position_of(error: scan.ParseError) -> Text {
-  if error.line == 1 { "column {error.column}" } else { "line {error.line}: column {error.column}" }
-}
-
-fn report(exit_code: u8, message: Str) -> u8 {
-  io.report(exit_code, "queue-machine: {system.unquoted_line(message)}")
 }
