@@ -2,34 +2,15 @@
 import cli
 import io
 import printf
-import ./assembler
 import ./emulator
-import ./grammar
-import ./issue { Width }
-import ./machine { Capacity, Dimensions }
+import ./machine { Dimensions }
 import ./messages { io_error_code, lost_output_code, no_answer_code, report, wrong_option_code }
+import ./options { Options, first_unknown_option, read_options }
 import ./runner { Notation, run_text }
 
 // Linux silently drops all but the first 4,095 bytes of a terminal's line. This is a little lower,
 // so that such a line is still refused after a few of its last characters have been erased.
 const max_typed_bytes = 4000
-
-// Runs an integer formula on a queue machine, and shows the queue after each cycle, front first.
-// With no FORMULA, it reads one from each line of standard input.
-// A program has load N, copy K, rotate, neg, add, sub, mul, div and rem, with commas between.
-data Options {
-  text: cli.AnyText?,       // uses + - * / % ( ) and names, as in 'x = 7 - 3; x * (x + 1)'
-  program: Bool,            // run your own program in place of a formula, as in 'load 7, neg'
-  capacity: Capacity = 16,  // how many values the queue holds
-  width: Width?,            // the most instructions that a cycle may issue (no limit by default)
-}
-
-Options is cli.Cli {
-  text as "FORMULA",
-  program as "-p --program",
-  capacity as "-c --capacity N",
-  width as "-w --width N"
-}
 
 fn main() -> u8 {
   // Whatever else went wrong, all that's printed is written out, or the exit code says it wasn't.
@@ -40,7 +21,7 @@ fn main() -> u8 {
     return report(wrong_option_code, messages.unknown_option(typed))
   }
 
-  options = cli.read<Options>("queue-machine") catch e { return cli.report(e) }
+  options = read_options() catch e { return cli.report(e) }
   exit_code = run(options)
 
   // Stet only reports lost output by itself if the exit code is 0.
@@ -49,58 +30,15 @@ fn main() -> u8 {
   exit_code
 }
 
-// A formula may start with a dash, so `cli.read` would take an unknown option for one.
-fn first_unknown_option() -> Text? {
-  // No valid formula or program is ever refused as an option.
-  claim if result is some(typed) { grammar.meaning_of(typed) is none }
-  claim if result is some(typed) { assembler.assemble(typed) fails _ }
-
-  for argument in Env.args() {
-    if argument == "--" { break }
-    if starts_like_option(argument) and not is_known_option(argument) { return copy Str(argument) }
-  }
-
-  none
-}
-
-fn starts_like_option(argument: [u8]) -> Bool {
-  claim if result { grammar.meaning_of(argument) is none }
-  claim if result { assembler.assemble(argument) fails _ }
-
-  match argument {
-    ['-', '-', first, ..] | ['-', first, ..] => first.is_letter()
-    else => false
-  }
-}
-
-// One that's wrongly written, such as `-w2` or `-width`, counts too, since `cli.read` has advice
-// for it.
-fn is_known_option(argument: Str) -> Bool {
-  alone = cli.parse<Options>("queue-machine", [argument]) catch e {
-    return match e.reason {
-      :unknown_option => false
-
-      // That's the reason for `-widht` as well as `-w2`.
-      :ambiguous =>
-        argument.trim_prefix(e.name).trim_chars(ascii_set("=+-")).get(0) is some('0'..='9')
-      else => true
-    }
-  }
-
-  alone.text is none
-}
-
 fn run(options: Options) -> u8 {
-  notation: Notation = if options.program { :program } else { :formula }
-  dimensions = Dimensions { capacity: options.capacity, width: options.width }
   if options.text is some(argument) {
-    run_text(notation, argument.text(), dimensions) catch e {
+    run_text(options.notation(), argument.text(), options.dimensions()) catch e {
       return report(no_answer_code, e.message)
     }
 
     0
   } else {
-    run_session(notation, dimensions) catch e { report(io_error_code, "{e}") }
+    run_session(options.notation(), options.dimensions()) catch e { report(io_error_code, "{e}") }
   }
 }
 
