@@ -857,7 +857,7 @@ table Line   | formula: Str | program: Str {
 type Session = List<(Line, Ending)> where it.size <= 8
 
 // What a session should print, worked out by giving each of its lines as an argument.
-fn run_one_by_one(notation: Notation, options: Str, lines: [Str]) -> CommandResult {
+fn run_one_by_one(notation: runner.Notation, options: Str, lines: [Str]) -> CommandResult {
   var whole = CommandResult {}
   for at, line in lines {
     if line.is_blank() { continue }
@@ -871,7 +871,7 @@ fn run_one_by_one(notation: Notation, options: Str, lines: [Str]) -> CommandResu
 }
 
 test "each piped line is run by itself, under its own number, however it ends" (
-  notation: Notation,
+  notation: runner.Notation,
   session: Session,
   has_last_ending: Bool,
 ) with scenarios {
