@@ -3,7 +3,7 @@
 // works out from those bytes all that should have been printed. It does the same for a student's
 // generated program.
 import server/scenarios { CommandResult, run_command }
-import ./main as command
+import ./command { no_answer, with_tool }
 
 // ## Direct evaluation
 
@@ -251,10 +251,6 @@ fn listed_bytes(output: Str) -> List<u8> {
   bytes
 }
 
-fn failure(message: Str, stdout: Str = "") -> CommandResult {
-  CommandResult { exit_code: 1, stdout, stderr: "queue-machine: {message}\n" }
-}
-
 fn check_against_model(formula: Term, width: Int?) {
   arguments = "{width_option(width)} '{formula.text}'"
   result = run_command("-c 1000000 {arguments}")
@@ -264,7 +260,7 @@ fn check_against_model(formula: Term, width: Int?) {
   trace = "{expected_listing(program)}\n{expected_cycles(run.cycles)}"
   if run.fault is some(message) {
     expect formula.value is none
-    expect result == failure(message, stdout: trace)
+    expect result == no_answer(message, stdout: trace)
     return
   }
 
@@ -282,14 +278,14 @@ fn check_against_model(formula: Term, width: Int?) {
   expect run_command("-c {greatest} {arguments}")
     == CommandResult { stdout: "{output} of {greatest}\n" }
   if greatest > 1 {
-    expect run_command("-c {greatest - 1} {arguments}") == failure(
+    expect run_command("-c {greatest - 1} {arguments}") == no_answer(
       "this formula needs a queue capacity of {greatest}, but --capacity is {greatest - 1}"
     )
   }
 }
 
 fn check_with_tool(formula: Term, width: Int? = none) {
-  scenarios.run(command.main, autostart: false, () => check_against_model(formula, width))
+  with_tool(() => check_against_model(formula, width))
 }
 
 test "the whole output matches the model" (steps: List<Step>, may_fault: Bool) with scenarios {
@@ -432,7 +428,7 @@ fn expected_formula(program: [Decoded]) -> Text? {
 fn expected_result(program: [Decoded], capacity: Int, width: Int?) -> CommandResult {
   need = expected_need(program, width)
   if need > capacity {
-    return failure("this program needs a queue capacity of {need}, but --capacity is {capacity}")
+    return no_answer("this program needs a queue capacity of {need}, but --capacity is {capacity}")
   }
 
   var stdout = "address  instruction   bytes\n", code_size = 0
@@ -444,10 +440,10 @@ fn expected_result(program: [Decoded], capacity: Int, width: Int?) -> CommandRes
   if expected_formula(program) is some(formula) { stdout += "\ncomputes: {formula}\n" }
   run = run_model(program, width)
   stdout += "\n{expected_cycles(run.cycles)}"
-  if run.fault is some(message) { return failure(message, stdout) }
+  if run.fault is some(message) { return no_answer(message, stdout) }
   left = run.cycles[run.cycles.size - 1].queue
   if left.size != 1 {
-    return failure("the program leaves {left.size} values, but an answer needs exactly 1", stdout)
+    return no_answer("the program leaves {left.size} values, but an answer needs exactly 1", stdout)
   }
 
   stdout += """
@@ -490,7 +486,7 @@ test "a program's whole output matches the model" (
   leaves_one: Bool,
 ) with scenarios {
   written = program_from(moves, has_operands, leaves_one)
-  scenarios.run(command.main, autostart: false, () => check_program(written))
+  with_tool(() => check_program(written))
 }
 
 const choices: List<Text> = ["load 0", "copy 0", "copy 1", "rotate", "neg", "div"]
@@ -502,13 +498,13 @@ test "every short program matches the model" with scenarios {
     each(choices),
     each(choices),
   ]
-  scenarios.run(command.main, autostart: false, () => check_program(written))
+  with_tool(() => check_program(written))
 }
 
 test "a program with a hundred names matches the model" with scenarios {
   var written: List<Text> = ["load 1"]
   for _ in 0..100 { written += ["copy 0", "mul", "neg"] }
-  scenarios.run(command.main, autostart: false, () => check_program(written))
+  with_tool(() => check_program(written))
 }
 
 // ## A narrower machine
@@ -528,13 +524,13 @@ test "a program's whole output matches the model at a narrow width" (
   width: NarrowWidth,
 ) with scenarios {
   written = program_from(moves, has_operands, leaves_one)
-  scenarios.run(command.main, autostart: false, () => check_program(written, width))
+  with_tool(() => check_program(written, width))
 }
 
 test "every short program matches the model at widths 1 and 2" with scenarios {
   written: List<Text> = ["load 7", "load 3", each(choices), each(choices), each(choices)]
   width = each(1, 2)
-  scenarios.run(command.main, autostart: false, () => check_program(written, width))
+  with_tool(() => check_program(written, width))
 }
 
 // The output above the first cycle, which is the listing and any `computes:` line.
@@ -560,7 +556,7 @@ test "a width changes neither a formula's code nor its answer" (
   width: NarrowWidth,
 ) with scenarios {
   arguments = "'{formula_from(steps, may_fault).text}'"
-  scenarios.run(command.main, autostart: false, () => check_same_but_for_cycles(arguments, width))
+  with_tool(() => check_same_but_for_cycles(arguments, width))
 }
 
 test "a width changes neither what a program computes nor its answer" (
@@ -570,5 +566,5 @@ test "a width changes neither what a program computes nor its answer" (
   width: NarrowWidth,
 ) with scenarios {
   arguments = "-p '{program_from(moves, has_operands, leaves_one).join(", ")}'"
-  scenarios.run(command.main, autostart: false, () => check_same_but_for_cycles(arguments, width))
+  with_tool(() => check_same_but_for_cycles(arguments, width))
 }

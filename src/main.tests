@@ -1,11 +1,6 @@
 // These tests run the real main on a simulated machine.
 import server/scenarios { CommandResult, run_command }
-
-fn with_tool(scene: fn()) { scenarios.run(main, autostart: false, scene) }
-
-fn refusal(message: Str) -> CommandResult {
-  CommandResult { exit_code: 1, stderr: "queue-machine: {message}\n" }
-}
+import ./command { no_answer, with_tool }
 
 test "the output has the code, the queue after each cycle and the totals" with scenarios {
   expected = """
@@ -79,7 +74,7 @@ test "a value that's needed later rotates through each level between" with scena
 test "a formula that would overflow is refused with a capacity that works" with scenarios {
   with_tool(() => {
     expect run_command("-c 3 '(1 + 2) * (3 + 4)'")
-      == refusal("this formula needs a queue capacity of 4, but --capacity is 3")
+      == no_answer("this formula needs a queue capacity of 4, but --capacity is 3")
     expect run_command("--capacity 4 '(1 + 2) * (3 + 4)'").stdout.ends_with("length: 4 of 4\n")
   })
 }
@@ -92,7 +87,7 @@ test "repeats wait in the queue, and so raise the capacity that's needed" with s
     expect run_command("'1*1+2*2+3*3+1*1+2*2+3*3'").stdout.ends_with("length: 5 of 16\n")
     expect run_command("'{squares.join("+")}'").stdout.ends_with("length: 4 of 16\n")
     expect run_command("'{half}+{half}'")
-      == refusal("this formula needs a queue capacity of 18, but --capacity is 16")
+      == no_answer("this formula needs a queue capacity of 18, but --capacity is 16")
   })
 }
 
@@ -118,18 +113,16 @@ test "a long instruction pushes its bytes along, and a quotient can overflow" wi
 
     """
   with_tool(() => {
-    expect run_command("'-9223372036854775808 / -1'") == CommandResult {
-      ..refusal("div faulted in cycle 2: a result doesn't fit in 64 bits"),
-      stdout,
-    }
+    expect run_command("'-9223372036854775808 / -1'")
+      == no_answer("div faulted in cycle 2: a result doesn't fit in 64 bits", stdout)
   })
 }
 
 test "a mistake in a formula is reported with its position" with scenarios {
   with_tool(() => {
-    expect run_command("'1 + y'") == refusal("column 5: y isn't defined")
-    expect run_command("'x = 1;\ny'") == refusal("line 2: column 1: y isn't defined")
-    expect run_command("'x = 1;\nx + y'") == refusal("line 2: column 5: y isn't defined")
+    expect run_command("'1 + y'") == no_answer("column 5: y isn't defined")
+    expect run_command("'x = 1;\ny'") == no_answer("line 2: column 1: y isn't defined")
+    expect run_command("'x = 1;\nx + y'") == no_answer("line 2: column 5: y isn't defined")
   })
 }
 
@@ -201,10 +194,8 @@ test "a refused line gets just its echo, and an unused definition can't fault" w
 
     """
   with_tool(() => {
-    expect run_command("-c 2", input: "1*2+3*4\n \nbad = 1 / 0;\t-7 % 2\n") == CommandResult {
-      ..refusal("line 1: this formula needs a queue capacity of 4, but --capacity is 2"),
-      stdout,
-    }
+    expect run_command("-c 2", input: "1*2+3*4\n \nbad = 1 / 0;\t-7 % 2\n")
+      == no_answer("line 1: this formula needs a queue capacity of 4, but --capacity is 2", stdout)
   })
 }
 
@@ -220,12 +211,6 @@ test "a terminal is prompted again after each formula, with no echo" with scenar
     answered = run_command("7-3").stdout
     expect run_command("", input: "7-3\n\n7-3\n", has_terminal: true).stdout
       == "formula: {answered}\nformula: formula: {answered}\nformula: \n"
-  })
-}
-
-test "a terminal gets a prompt" with scenarios {
-  with_tool(() => {
-    expect run_command("", input: "7-3\n", has_terminal: true).stdout.starts_with("formula: level")
   })
 }
 
@@ -326,7 +311,7 @@ test "a program's formula is shown even if its arithmetic faults" with scenarios
     """
   with_tool(() => {
     expect run_command("-p 'load 1, load 0, div, neg'")
-      == CommandResult { ..refusal("div faulted in cycle 2: division by zero"), stdout }
+      == no_answer("div faulted in cycle 2: division by zero", stdout)
   })
 }
 
@@ -347,7 +332,7 @@ test "a missing operand stops a program after the last whole cycle" with scenari
     """
   with_tool(() => {
     expect run_command("-p 'load 7, load 3, add, sub, load 1'")
-      == CommandResult { ..refusal("sub faulted in cycle 3: too few values in the queue"), stdout }
+      == no_answer("sub faulted in cycle 3: too few values in the queue", stdout)
   })
 }
 
@@ -364,10 +349,8 @@ test "a program that leaves several values gets all its cycles, but no totals" w
 
     """
   with_tool(() => {
-    expect run_command("-p 'load 5, copy 0'") == CommandResult {
-      ..refusal("the program leaves 2 values, but an answer needs exactly 1"),
-      stdout,
-    }
+    expect run_command("-p 'load 5, copy 0'")
+      == no_answer("the program leaves 2 values, but an answer needs exactly 1", stdout)
   })
 }
 
@@ -375,7 +358,7 @@ test "a program's need is counted past a division by zero, up to a missing opera
   program = "load 1, load 0, div, load 2, load 3, load 4, copy 9, load 5, load 6"
   with_tool(() => {
     expect run_command("--program --capacity 3 '{program}'")
-      == refusal("this program needs a queue capacity of 4, but --capacity is 3")
+      == no_answer("this program needs a queue capacity of 4, but --capacity is 3")
     expect run_command("--program --capacity 4 '{program}'").stderr
       == "queue-machine: div faulted in cycle 2: division by zero\n"
   })
@@ -384,8 +367,8 @@ test "a program's need is counted past a division by zero, up to a missing opera
 test "a bad instruction or an empty program is refused before the run" with scenarios {
   with_tool(() => {
     expect run_command("-p 'load 7,, load 3, copy -1, swap'")
-      == refusal("instruction 3: copy takes one integer that's at least 0 and fits in 64 bits")
-    expect run_command("-p '{each("", " , ")}'") == refusal("the program has no instructions")
+      == no_answer("instruction 3: copy takes one integer that's at least 0 and fits in 64 bits")
+    expect run_command("-p '{each("", " , ")}'") == no_answer("the program has no instructions")
   })
 }
 
@@ -454,10 +437,8 @@ test "a session echoes each program, and carries on past one that fails" with sc
 
     """
   with_tool(() => {
-    expect run_command("--program", input: input) == CommandResult {
-      ..refusal("line 3: add faulted in cycle 1: too few values in the queue"),
-      stdout,
-    }
+    expect run_command("--program", input: input)
+      == no_answer("line 3: add faulted in cycle 1: too few values in the queue", stdout)
   })
 }
 
@@ -639,7 +620,7 @@ test "a fault comes after the cycles of the narrower run" with scenarios {
     """
   with_tool(() => {
     expect run_command("-w 1 '(7 - 3) * (2 / 0)'")
-      == CommandResult { ..refusal("div faulted in cycle 6: division by zero"), stdout }
+      == no_answer("div faulted in cycle 6: division by zero", stdout)
   })
 }
 
@@ -716,10 +697,8 @@ test "the width applies to each program of a session" with scenarios {
 
     """
   with_tool(() => {
-    expect run_command("--program --width 1", input: input) == CommandResult {
-      ..refusal("line 1: sub faulted in cycle 4: too few values in the queue"),
-      stdout,
-    }
+    expect run_command("--program --width 1", input: input)
+      == no_answer("line 1: sub faulted in cycle 4: too few values in the queue", stdout)
   })
 }
 
@@ -737,7 +716,7 @@ test "a formula that only fits on the wider machine is refused with what it need
   with_tool(() => {
     expect run_command("-c 2 {formula}").stdout.ends_with("length: 2 of 2\n")
     expect run_command("-c 2 -w 1 {formula}")
-      == refusal("this formula needs a queue capacity of 3, but --capacity is 2")
+      == no_answer("this formula needs a queue capacity of 3, but --capacity is 2")
     expect run_command("-c 3 -w 1 {formula}").stdout.ends_with("length: 3 of 3\n")
   })
 }
@@ -771,7 +750,7 @@ test "a formula that only fits on the narrower machine runs there" with scenario
     """
   with_tool(() => {
     expect run_command("-c 3 {formula}")
-      == refusal("this formula needs a queue capacity of 4, but --capacity is 3")
+      == no_answer("this formula needs a queue capacity of 4, but --capacity is 3")
     expect run_command("-c 3 -w 3 {formula}") == CommandResult { stdout }
   })
 }
@@ -813,10 +792,8 @@ test "lines that end in CR alone get an answer each" with scenarios {
 test "CR LF counts as one line ending, and CR alone as another" with scenarios {
   with_tool(() => {
     shown = ["1+1", "7/0", "2*3"].map(line => "formula: {line}\n{run_command(line).stdout}\n")
-    expect run_command("", input: "1+1\r\n\r7/0\r2*3\n") == CommandResult {
-      ..refusal("line 3: div faulted in cycle 2: division by zero"),
-      stdout: shown.join(""),
-    }
+    expect run_command("", input: "1+1\r\n\r7/0\r2*3\n")
+      == no_answer("line 3: div faulted in cycle 2: division by zero", stdout: shown.join(""))
   })
 }
 
@@ -919,11 +896,11 @@ test "dashes with no letter after them start a formula, and so does anything aft
       expect run_command(arguments).stdout.contains("\nanswer: {answer}\n")
     }
 
-    expect run_command("-- '-x + 1'") == refusal("column 2: x isn't defined")
-    expect run_command("'- x'") == refusal("column 3: x isn't defined")
-    expect run_command("---x") == refusal("column 4: x isn't defined")
-    expect run_command("-_x") == refusal("column 2: _x isn't defined")
-    expect run_command("-é") == refusal("column 2: expected a number, a name or (")
+    expect run_command("-- '-x + 1'") == no_answer("column 2: x isn't defined")
+    expect run_command("'- x'") == no_answer("column 3: x isn't defined")
+    expect run_command("---x") == no_answer("column 4: x isn't defined")
+    expect run_command("-_x") == no_answer("column 2: _x isn't defined")
+    expect run_command("-é") == no_answer("column 2: expected a number, a name or (")
   })
 }
 
