@@ -87,26 +87,65 @@ fn formula_from(steps: [Step], may_fault: Bool) -> Term {
 
 // ## A model of the machine
 
-// An instruction, as README.md's table gives it.
-data Decoded { bytes: List<u8>, text: Text, number: Int = 0, takes: Int }
+type Action = load(Int) | copy(Int) | rotate | neg | combine(Symbol)
 
-fn symbol_for(opcode: u8) -> Symbol {
-  Symbol.all.first_where(symbol => symbol.opcode == opcode) else panic("no such opcode")
+// An instruction, as README.md's table gives it.
+data Decoded { bytes: List<u8>, action: Action }
+
+fn Action.text(self) -> Text {
+  match self {
+    :load(number) => "load {number}"
+    :copy(place) => "copy {place}"
+    :rotate => "rotate"
+    :neg => "neg"
+    :combine(symbol) => symbol.mnemonic
+  }
+}
+
+fn Action.takes(self) -> Int {
+  match self {
+    :load(_) | :copy(_) => 0
+    :rotate | :neg => 1
+    :combine(_) => 2
+  }
+}
+
+// The values that it reads, or none if the queue lacks one.
+fn Action.operands<T: Copy>(self, queue: [T]) -> List<T>? {
+  if self is :copy(place) { return [try queue.get(place)] }
+  if queue.size < @takes() { none } else { queue[..@takes()] }
+}
+
+table Opcode | byte: u8 {
+  load       | 0x01
+  copy       | 0x02
+  rotate     | 0x03
+  neg        | 0x04
 }
 
 fn decode_first(code: [u8]) -> Decoded {
-  opcode = code[0]
-  if opcode == 3 { return Decoded { bytes: [3], text: "rotate", takes: 1 } }
-  if opcode == 4 { return Decoded { bytes: [4], text: "neg", takes: 1 } }
-  if opcode is not 1 | 2 {
-    return Decoded { bytes: [opcode], text: symbol_for(opcode).mnemonic, takes: 2 }
+  if Symbol.all.first_where(symbol => symbol.opcode == code[0]) is some(symbol) {
+    return Decoded { bytes: code[..1], action: :combine(symbol) }
   }
 
-  last = 1 + (code[1..].find_where(byte => byte < 128) else panic("the code ends inside a number"))
+  opcode = Opcode.all.first_where(known => known.byte == code[0]) else panic("no such opcode")
+  match opcode {
+    :rotate => Decoded { bytes: code[..1], action: :rotate }
+    :neg => Decoded { bytes: code[..1], action: :neg }
+    :load | :copy => {
+      (number, size) = decode_number(code[1..])
+      action: Action = if opcode is :load { :load(number) } else { :copy(number) }
+      Decoded { bytes: code[..1 + size], action }
+    }
+  }
+}
+
+// Returns the signed LEB128 number at the start of the code, and how many bytes it takes.
+fn decode_number(code: [u8]) -> (Int, Int) {
+  last = code.find_where(byte => byte < 128) else panic("the code ends inside a number")
   var number = i128(if code[last] >= 64 { -1 } else { 0 })
-  for byte in reverse code[1..last + 1] { number = number * 128 + byte % 128 }
-  mnemonic = if opcode == 1 { "load" } else { "copy" }
-  Decoded { bytes: code[..last + 1], text: "{mnemonic} {number}", number: Int(number), takes: 0 }
+  for byte in reverse code[..last + 1] { number = number * 128 + byte % 128 }
+  (Int(number), last + 1)
 }
 
 fn decode_all(code: [u8]) -> List<Decoded> {
@@ -130,56 +169,50 @@ data ModelRun { cycles: List<ModelCycle>, fault: Text? = none }
 
 // Runs one instruction at a time, and starts a new cycle whenever one reads a result of the current
 // cycle, or that cycle is as wide as the machine.
-fn run_model(program: [Decoded], width: Int?) -> ModelRun {
+fn run_model(program: [Action], width: Int?) -> ModelRun {
   var queue = List<Slot>(), issued = List<Text>(), cycles = List<ModelCycle>()
-  for instruction in program {
-    opcode = instruction.bytes[0]
-    if queue.size < instruction.takes or (opcode == 2 and queue.size <= instruction.number) {
-      if not issued.is_empty() {
-        cycles.push(ModelCycle { issued, queue: queue.map(slot => slot.value) })
-      }
-
-      fault = "{instruction.text} faulted in cycle {cycles.size + 1}: too few values in the queue"
-      return ModelRun { cycles, fault }
-    }
-
-    operands: List<Slot> = if opcode == 2 {
-      [queue[instruction.number]]
-    } else {
-      queue[..instruction.takes]
+  for action in program {
+    operands = action.operands(queue) else {
+      if not issued.is_empty() { cycles.push(cycle_of(issued, queue)) }
+      return faulted(cycles, action, "too few values in the queue")
     }
 
     if operands.any(slot => slot.cycle == cycles.size) or width == issued.size {
-      cycles.push(ModelCycle { issued, queue: queue.map(slot => slot.value) })
+      cycles.push(cycle_of(issued, queue))
       issued = []
     }
 
-    result: Int? = match opcode {
-      1 => instruction.number
-      2 | 3 => operands[0].value
-      4 => calculate(:minus, 0, operands[0].value)
-      else => calculate(symbol_for(opcode), operands[0].value, operands[1].value)
+    result: Int? = match action {
+      :load(number) => number
+      :copy(_) | :rotate => operands[0].value
+      :neg => calculate(:minus, 0, operands[0].value)
+      :combine(symbol) => calculate(symbol, operands[0].value, operands[1].value)
     }
 
     value = result else {
       // Nothing overflows with an operand of zero on the right.
-      reason = if operands[operands.size - 1].value == 0 {
-        "division by zero"
-      } else {
-        "a result doesn't fit in 64 bits"
-      }
-
-      fault = "{instruction.text} faulted in cycle {cycles.size + 1}: {reason}"
-      return ModelRun { cycles, fault }
+      by_zero = operands[operands.size - 1].value == 0
+      reason = if by_zero { "division by zero" } else { "a result doesn't fit in 64 bits" }
+      return faulted(cycles, action, reason)
     }
 
-    queue.remove_range(0, instruction.takes)
+    queue.remove_range(0, action.takes())
     queue.push(Slot { value, cycle: cycles.size })
-    issued.push(instruction.text)
+    issued.push(action.text())
   }
 
-  ModelRun { cycles: cycles + [ModelCycle { issued, queue: queue.map(slot => slot.value) }] }
+  ModelRun { cycles: cycles + [cycle_of(issued, queue)] }
 }
+
+fn cycle_of(issued: [Text], queue: [Slot]) -> ModelCycle {
+  ModelCycle { issued, queue: queue.map(slot => slot.value) }
+}
+
+fn faulted(cycles: [ModelCycle], action: Action, reason: Str) -> ModelRun {
+  ModelRun { cycles, fault: "{action.text()} faulted in cycle {cycles.size + 1}: {reason}" }
+}
+
+fn actions_of(program: [Decoded]) -> List<Action> { program.map(instruction => instruction.action) }
 
 // ## What should be printed
 
@@ -190,7 +223,7 @@ fn levels_of(program: [Decoded]) -> List<[Decoded]> {
     level = program[end - size..end]
     levels.push(level)
     end -= size
-    size = level.sum(instruction => instruction.takes)
+    size = level.sum(instruction => instruction.action.takes())
   }
 
   expect end == 0
@@ -198,7 +231,7 @@ fn levels_of(program: [Decoded]) -> List<[Decoded]> {
 }
 
 fn expected_row(instruction: Decoded, address: Int) -> Text {
-  var row = "{address.hex(4).pad_end(7)}  {instruction.text.pad_end(12)} "
+  var row = "{address.hex(4).pad_end(7)}  {instruction.action.text().pad_end(12)} "
   for byte in instruction.bytes { row += " {byte.hex(2)}" }
   row + "\n"
 }
@@ -256,7 +289,7 @@ fn check_against_model(formula: Term, width: Int?) {
   result = run_command("-c 1000000 {arguments}")
   code = listed_bytes(result.stdout)
   program = decode_all(code)
-  run = run_model(program, width)
+  run = run_model(actions_of(program), width)
   trace = "{expected_listing(program)}\n{expected_cycles(run.cycles)}"
   if run.fault is some(message) {
     expect formula.value is none
@@ -365,25 +398,24 @@ fn program_from(moves: [Move], has_operands: Bool, leaves_one: Bool) -> List<Tex
 }
 
 // The greatest length of the queue, when ones and products stand in so that no arithmetic faults.
-fn expected_need(program: [Decoded], width: Int?) -> Int {
-  harmless = program.map(instruction => match instruction.bytes[0] {
-    1 => decode_first([1, 1])
-    2..=4 => instruction
-    else => decode_first([Symbol.times.opcode])
+fn expected_need(program: [Action], width: Int?) -> Int {
+  harmless = program.map(action => match action {
+    :load(_) => Action.load(1)
+    :combine(_) => Action.combine(:times)
+    :copy(_) | :rotate | :neg => action
   })
 
   run_model(harmless, width).cycles.map(cycle => cycle.queue.size).max() else 0
 }
 
 // The positions of the instructions whose values are copied, or none if an operand is missing.
-fn copied_makers(program: [Decoded]) -> Set<Int>? {
+fn copied_makers(program: [Action]) -> Set<Int>? {
   var queue = List<Int>(), copied = Set<Int>()
-  for at, instruction in program {
-    if queue.size < instruction.takes { return none }
-    opcode = instruction.bytes[0]
-    maker = if opcode is 2 | 3 { try queue.get(instruction.number) } else { at }
-    if opcode == 2 { copied.add(maker) }
-    queue.remove_range(0, instruction.takes)
+  for at, action in program {
+    operands = try action.operands(queue)
+    maker = if action is :copy(_) | :rotate { operands[0] } else { at }
+    if action is :copy(_) { copied.add(maker) }
+    queue.remove_range(0, action.takes())
     queue.push(maker)
   }
 
@@ -397,17 +429,17 @@ fn Written.as_operand(self) -> Text {
 }
 
 // Runs the program on a queue of texts.
-fn expected_formula(program: [Decoded]) -> Text? {
+fn expected_formula(program: [Action]) -> Text? {
   copied = try copied_makers(program)
   var queue = List<Written>(), definitions = List<Text>()
-  for at, instruction in program {
-    opcode = instruction.bytes[0]
-    var value = match opcode {
-      1 => Written { text: "{instruction.number}" }
-      2 | 3 => queue[instruction.number]
-      4 => Written { text: "-({queue[0].text})" }
-      else => Written {
-        text: "{queue[0].as_operand()} {symbol_for(opcode).text} {queue[1].as_operand()}",
+  for at, action in program {
+    var value = match action {
+      :load(number) => Written { text: "{number}" }
+      :copy(place) => queue[place]
+      :rotate => queue[0]
+      :neg => Written { text: "-({queue[0].text})" }
+      :combine(symbol) => Written {
+        text: "{queue[0].as_operand()} {symbol.text} {queue[1].as_operand()}",
         is_binary: true,
       }
     }
@@ -418,7 +450,7 @@ fn expected_formula(program: [Decoded]) -> Text? {
       value = Written { text: name }
     }
 
-    queue.remove_range(0, instruction.takes)
+    queue.remove_range(0, action.takes())
     queue.push(value)
   }
 
@@ -426,7 +458,7 @@ fn expected_formula(program: [Decoded]) -> Text? {
 }
 
 fn expected_result(program: [Decoded], capacity: Int, width: Int?) -> CommandResult {
-  need = expected_need(program, width)
+  need = expected_need(actions_of(program), width)
   if need > capacity {
     return no_answer("this program needs a queue capacity of {need}, but --capacity is {capacity}")
   }
@@ -437,8 +469,8 @@ fn expected_result(program: [Decoded], capacity: Int, width: Int?) -> CommandRes
     code_size += instruction.bytes.size
   }
 
-  if expected_formula(program) is some(formula) { stdout += "\ncomputes: {formula}\n" }
-  run = run_model(program, width)
+  if expected_formula(actions_of(program)) is some(formula) { stdout += "\ncomputes: {formula}\n" }
+  run = run_model(actions_of(program), width)
   stdout += "\n{expected_cycles(run.cycles)}"
   if run.fault is some(message) { return no_answer(message, stdout) }
   left = run.cycles[run.cycles.size - 1].queue
@@ -465,15 +497,15 @@ fn check_program(written: [Text], width: Int? = none) {
   arguments = "{width_option(width)} -p '{written.join(", ")}'"
   result = run_command("-c 1000000 {arguments}")
   program = decode_all(listed_bytes(result.stdout))
-  expect program.map(instruction => instruction.text) == written
+  expect program.map(instruction => instruction.action.text()) == written
   expect result == expected_result(program, 1000000, width)
-  need = expected_need(program, width)
+  need = expected_need(actions_of(program), width)
   for capacity in [need - 1, need].filter(capacity => capacity >= 1) {
     expect run_command("-c {capacity} {arguments}") == expected_result(program, capacity, width)
   }
 
   // Entered as a formula, what it computes gives the same answer, or faults too.
-  if expected_formula(program) is some(formula) {
+  if expected_formula(actions_of(program)) is some(formula) {
     entered = run_command("-c 1000000 '{formula}'")
     expect answer_line(entered) == answer_line(result)
     expect entered.stderr.contains("faulted") == result.stderr.contains("faulted")
