@@ -261,142 +261,6 @@ fn expected_cycles(cycles: [ModelCycle]) -> Text {
   lines
 }
 
-fn expected_cycle_count(run: ModelRun, width: Int?) -> Text {
-  if width is some(most) { "{run.cycles.size} at width {most}" } else { "{run.cycles.size}" }
-}
-
-// ## The comparison
-
-// A generated Int would seldom be narrow enough to hold anything back.
-type NarrowWidth = Int where 1 <= it <= 8
-
-fn width_option(width: Int?) -> Text {
-  if width is some(most) { "-w {most}" } else { "" }
-}
-
-fn listed_bytes(output: Str) -> List<u8> {
-  var bytes = List<u8>()
-  for line in output.cut_text("\n\n").0.lines()[1..] {
-    last_column = line.split_text("  ").last() else panic("a row has columns")
-    for word in last_column.words() { bytes.push(u8(word.parse_digits(16) else panic("not hex"))) }
-  }
-
-  bytes
-}
-
-fn check_against_model(formula: Term, width: Int?) {
-  arguments = "{width_option(width)} '{formula.text}'"
-  result = run_command("-c 1000000 {arguments}")
-  code = listed_bytes(result.stdout)
-  program = decode_all(code)
-  run = run_model(actions_of(program), width)
-  trace = "{expected_listing(program)}\n{expected_cycles(run.cycles)}"
-  if run.fault is some(message) {
-    expect formula.value is none
-    expect result == no_answer(message, stdout: trace)
-    return
-  }
-
-  answer = formula.value else panic("the formula has no value, but its program didn't fault")
-  expect run.cycles.last()?.queue == [answer]
-  greatest = run.cycles.map(cycle => cycle.queue.size).max() else panic("a program has a cycle")
-  output = """
-    {trace}
-    answer: {answer}
-    code size: {code.size.with_commas()} bytes, {program.size.with_noun("instruction")}
-    cycles: {expected_cycle_count(run, width)}
-    greatest queue length: {greatest}
-    """
-  expect result == CommandResult { stdout: "{output} of 1000000\n" }
-  expect run_command("-c {greatest} {arguments}")
-    == CommandResult { stdout: "{output} of {greatest}\n" }
-  if greatest > 1 {
-    expect run_command("-c {greatest - 1} {arguments}") == no_answer(
-      "this formula needs a queue capacity of {greatest}, but --capacity is {greatest - 1}"
-    )
-  }
-}
-
-fn check_with_tool(formula: Term, width: Int? = none) {
-  with_tool(() => check_against_model(formula, width))
-}
-
-test "the whole output matches the model" (steps: List<Step>, may_fault: Bool) with scenarios {
-  check_with_tool(formula_from(steps, may_fault))
-}
-
-test "each operator is shown by its own name and byte, even as it faults" with scenarios {
-  left = each(7, Int.min_value(), Int.max_value())
-  right = each(3, 0, -1)
-  check_with_tool(
-    combine(
-      each(Symbol.all),
-      Term { text: "{left}", value: left },
-      Term { text: "{right}", value: right },
-    )
-  )
-}
-
-test "of two faults in a cycle, the first is reported" with scenarios {
-  faults = [
-    Term { text: "1 / 0", value: none },
-    Term { text: "1 % 0", value: none },
-    Term { text: "-(-9223372036854775808)", value: none },
-  ]
-  check_with_tool(Term { text: "{each(faults).text} + {each(faults).text}", value: none })
-}
-
-test "a fault in the middle of a cycle names its own instruction" with scenarios {
-  check_with_tool(Term { text: "(1 + 2) * (3 % 0) - (4 - 5) * (6 / 7)", value: none })
-}
-
-test "levels and cycles past the hundredth match the model" with scenarios {
-  check_with_tool(Term { text: "0" + " - 1".repeat(120), value: -120 })
-}
-
-// Generated formulas are too narrow for a copy whose place takes two bytes.
-test "a hundred values that are used in two opposite orders match the model" with scenarios {
-  terms = List.filled_by(100, i => Term { text: "v{i}", value: i * i })
-  var row = terms + terms.reversed()
-  while row.size > 1 {
-    row = row.chunks(2)
-      .map(pair => if pair.size == 2 { combine(:minus, pair[0], pair[1]) } else { pair[0] })
-  }
-
-  definitions = List.filled_by(100, i => "v{i} = {i * i}; ").join("")
-  check_with_tool(Term { text: definitions + row[0].text, value: row[0].value })
-}
-
-// ## A student's own program
-
-type Move = load(Int) | load_small(i8) | copy(u8) | rotate | neg | combine(Symbol)
-
-// Most generated programs would soon lack an operand, so one with `has_operands` leaves out the
-// moves that do. One with `leaves_one` ends by subtracting all that's left.
-fn program_from(moves: [Move], has_operands: Bool, leaves_one: Bool) -> List<Text> {
-  var program: List<Text> = ["load 7"], queued = 1
-  for move in moves {
-    (text, takes): (Text, Int) = match move {
-      :load(number) => ("load {number}", 0)
-      :load_small(number) => ("load {number}", 0)
-      :copy(place) => ("copy {Int(place) % if has_operands { queued } else { 4 }}", 0)
-      :rotate => ("rotate", 1)
-      :neg => ("neg", 1)
-      :combine(symbol) => (symbol.mnemonic, 2)
-    }
-
-    if has_operands and takes > queued { continue }
-    program.push(text)
-    queued += 1 - takes
-  }
-
-  if leaves_one {
-    for _ in 1..queued { program.push("sub") }
-  }
-
-  program
-}
-
 // The greatest length of the queue, when ones and products stand in so that no arithmetic faults.
 fn expected_need(program: [Action], width: Int?) -> Int {
   harmless = program.map(action => match action {
@@ -407,6 +271,8 @@ fn expected_need(program: [Action], width: Int?) -> Int {
 
   run_model(harmless, width).cycles.map(cycle => cycle.queue.size).max() else 0
 }
+
+// ## What a program computes
 
 // The positions of the instructions whose values are copied, or none if an operand is missing.
 fn copied_makers(program: [Action]) -> Set<Int>? {
@@ -457,146 +323,250 @@ fn expected_formula(program: [Action]) -> Text? {
   if queue.size == 1 { definitions.join("") + queue[0].text } else { none }
 }
 
-fn expected_result(program: [Decoded], capacity: Int, width: Int?) -> CommandResult {
-  need = expected_need(actions_of(program), width)
-  if need > capacity {
-    return no_answer("this program needs a queue capacity of {need}, but --capacity is {capacity}")
-  }
+// ## The whole output
 
-  var stdout = "address  instruction   bytes\n", code_size = 0
+// A program, with all that should be printed above its cycles. `noun` is what a refusal calls it.
+data Expected { noun: Text, heading: Text, program: List<Decoded> }
+
+fn expected_of_formula(program: [Decoded]) -> Expected {
+  Expected { noun: "formula", heading: expected_listing(program), program }
+}
+
+fn expected_of_program(program: [Decoded]) -> Expected {
+  var heading = "address  instruction   bytes\n", address = 0
   for instruction in program {
-    stdout += expected_row(instruction, code_size)
-    code_size += instruction.bytes.size
+    heading += expected_row(instruction, address)
+    address += instruction.bytes.size
   }
 
-  if expected_formula(actions_of(program)) is some(formula) { stdout += "\ncomputes: {formula}\n" }
-  run = run_model(actions_of(program), width)
-  stdout += "\n{expected_cycles(run.cycles)}"
-  if run.fault is some(message) { return no_answer(message, stdout) }
+  if expected_formula(actions_of(program)) is some(formula) { heading += "\ncomputes: {formula}\n" }
+  Expected { noun: "program", heading, program }
+}
+
+fn Expected.result_at(self, capacity: Int, width: Int?) -> CommandResult {
+  actions = actions_of(@program)
+  need = expected_need(actions, width)
+  if need > capacity {
+    return no_answer("this {@noun} needs a queue capacity of {need}, but --capacity is {capacity}")
+  }
+
+  run = run_model(actions, width)
+  trace = "{@heading}\n{expected_cycles(run.cycles)}"
+  if run.fault is some(message) { return no_answer(message, trace) }
   left = run.cycles[run.cycles.size - 1].queue
   if left.size != 1 {
-    return no_answer("the program leaves {left.size} values, but an answer needs exactly 1", stdout)
+    return no_answer("the program leaves {left.size} values, but an answer needs exactly 1", trace)
   }
 
-  stdout += """
-
+  code_size = @program.sum(instruction => instruction.bytes.size)
+  at_width: Text = if width is some(most) { " at width {most}" } else { "" }
+  stdout = """
+    {trace}
     answer: {left[0]}
-    code size: {code_size.with_commas()} bytes, {program.size.with_noun("instruction")}
-    cycles: {expected_cycle_count(run, width)}
+    code size: {code_size.with_commas()} bytes, {actions.size.with_noun("instruction")}
+    cycles: {run.cycles.size}{at_width}
     greatest queue length: {need} of {capacity}
 
     """
   CommandResult { stdout }
 }
 
-fn answer_line(result: CommandResult) -> Text? {
-  try result.stdout.lines().first_where(line => line.starts_with("answer: "))
+// ## The comparison
+
+// A generated Int would seldom be narrow enough to hold anything back.
+type NarrowWidth = Int where 1 <= it <= 8
+
+const ample_capacity = 1_000_000
+
+fn run_at(capacity: Int, width: Int?, arguments: Str) -> CommandResult {
+  width_option: Text = if width is some(most) { "-w {most}" } else { "" }
+  run_command("-c {capacity} {width_option} {arguments}")
 }
 
-fn check_program(written: [Text], width: Int? = none) {
-  arguments = "{width_option(width)} -p '{written.join(", ")}'"
-  result = run_command("-c 1000000 {arguments}")
-  program = decode_all(listed_bytes(result.stdout))
-  expect program.map(instruction => instruction.action.text()) == written
-  expect result == expected_result(program, 1000000, width)
-  need = expected_need(actions_of(program), width)
-  for capacity in [need - 1, need].filter(capacity => capacity >= 1) {
-    expect run_command("-c {capacity} {arguments}") == expected_result(program, capacity, width)
+fn listed_program(result: CommandResult) -> List<Decoded> {
+  var code = List<u8>()
+  for line in result.stdout.cut_text("\n\n").0.lines()[1..] {
+    last_column = line.split_text("  ").last() else panic("a row has columns")
+    for word in last_column.words() { code.push(u8(word.parse_digits(16) else panic("not hex"))) }
   }
+
+  decode_all(code)
+}
+
+fn line_starting(start: Str, result: CommandResult) -> Text? {
+  try result.stdout.lines().first_where(line => line.starts_with(start))
+}
+
+// Tries the capacity that's needed, and one less.
+fn check_tight_fit(arguments: Str, width: Int?, expected: Expected) {
+  need = expected_need(actions_of(expected.program), width)
+  for capacity in [need - 1, need].filter(capacity => capacity >= 1) {
+    expect run_at(capacity, width, arguments) == expected.result_at(capacity, width)
+  }
+}
+
+// Returns what the command gave with ample room.
+fn check_formula(formula: Term, width: Int? = none) -> ignorable CommandResult {
+  arguments = "'{formula.text}'"
+  result = run_at(ample_capacity, width, arguments)
+  expected = expected_of_formula(listed_program(result))
+  expect result == expected.result_at(ample_capacity, width)
+  check_tight_fit(arguments, width, expected)
+
+  // The listed program gives the formula's value, and only faults if it has none.
+  run = run_model(actions_of(expected.program), width)
+  if formula.value is some(answer) {
+    expect run.fault is none and run.cycles.last()?.queue == [answer]
+  } else {
+    expect run.fault is not none
+  }
+
+  result
+}
+
+// Returns what the command gave with ample room.
+fn check_program(written: [Text], width: Int? = none) -> ignorable CommandResult {
+  arguments = "-p '{written.join(", ")}'"
+  result = run_at(ample_capacity, width, arguments)
+  expected = expected_of_program(listed_program(result))
+  actions = actions_of(expected.program)
+  expect actions.map(action => action.text()) == written
+  expect result == expected.result_at(ample_capacity, width)
+  check_tight_fit(arguments, width, expected)
 
   // Entered as a formula, what it computes gives the same answer, or faults too.
-  if expected_formula(actions_of(program)) is some(formula) {
-    entered = run_command("-c 1000000 '{formula}'")
-    expect answer_line(entered) == answer_line(result)
+  if expected_formula(actions) is some(formula) {
+    entered = run_at(ample_capacity, none, "'{formula}'")
+    expect line_starting("answer: ", entered) == line_starting("answer: ", result)
     expect entered.stderr.contains("faulted") == result.stderr.contains("faulted")
   }
+
+  result
 }
 
-test "a program's whole output matches the model" (
+// This compares the command with itself, so it can't share a mistake with the model.
+fn check_same_but_for_cycles(wide: CommandResult, narrow: CommandResult) {
+  // Above the first cycle are the listing and any `computes:` line.
+  expect narrow.stdout.cut_text("cycle 1  ").0 == wide.stdout.cut_text("cycle 1  ").0
+  expect line_starting("answer: ", narrow) == line_starting("answer: ", wide)
+  expect line_starting("code size: ", narrow) == line_starting("code size: ", wide)
+  expect narrow.exit_code == wide.exit_code
+}
+
+// ## Formulas
+
+test "a formula's whole output matches the model, and a width changes only its cycles" (
+  steps: List<Step>,
+  may_fault: Bool,
+  width: NarrowWidth,
+) with scenarios {
+  formula = formula_from(steps, may_fault)
+  with_tool(() => check_same_but_for_cycles(check_formula(formula), check_formula(formula, width)))
+}
+
+test "each operator is shown by its own name and byte, even as it faults" with scenarios {
+  left = each(7, Int.min_value(), Int.max_value())
+  right = each(3, 0, -1)
+  formula = combine(
+    each(Symbol.all),
+    Term { text: "{left}", value: left },
+    Term { text: "{right}", value: right },
+  )
+  with_tool(() => check_formula(formula))
+}
+
+test "of two faults in a cycle, the first is reported" with scenarios {
+  faults = [
+    Term { text: "1 / 0", value: none },
+    Term { text: "1 % 0", value: none },
+    Term { text: "-(-9223372036854775808)", value: none },
+  ]
+  formula = Term { text: "{each(faults).text} + {each(faults).text}", value: none }
+  with_tool(() => check_formula(formula))
+}
+
+test "a fault in the middle of a cycle names its own instruction" with scenarios {
+  formula = Term { text: "(1 + 2) * (3 % 0) - (4 - 5) * (6 / 7)", value: none }
+  with_tool(() => check_formula(formula))
+}
+
+test "levels and cycles past the hundredth match the model" with scenarios {
+  formula = Term { text: "0" + " - 1".repeat(120), value: -120 }
+  with_tool(() => check_formula(formula))
+}
+
+// Generated formulas are too narrow for a copy whose place takes two bytes.
+test "a hundred values that are used in two opposite orders match the model" with scenarios {
+  terms = List.filled_by(100, i => Term { text: "v{i}", value: i * i })
+  var row = terms + terms.reversed()
+  while row.size > 1 {
+    row = row.chunks(2)
+      .map(pair => if pair.size == 2 { combine(:minus, pair[0], pair[1]) } else { pair[0] })
+  }
+
+  definitions = List.filled_by(100, i => "v{i} = {i * i}; ").join("")
+  formula = Term { text: definitions + row[0].text, value: row[0].value }
+  with_tool(() => check_formula(formula))
+}
+
+// ## A student's own program
+
+type Move = load(Int) | load_small(i8) | copy(u8) | rotate | neg | combine(Symbol)
+
+// Most generated programs would soon lack an operand, so one with `has_operands` leaves out the
+// moves that do. One with `leaves_one` ends by subtracting all that's left.
+fn program_from(moves: [Move], has_operands: Bool, leaves_one: Bool) -> List<Text> {
+  var program: List<Text> = ["load 7"], queued = 1
+  for move in moves {
+    action: Action = match move {
+      :load(number) => :load(number)
+      :load_small(number) => :load(number)
+      :copy(place) => :copy(Int(place) % if has_operands { queued } else { 4 })
+      :rotate => :rotate
+      :neg => :neg
+      :combine(symbol) => :combine(symbol)
+    }
+
+    if has_operands and action.takes() > queued { continue }
+    program.push(action.text())
+    queued += 1 - action.takes()
+  }
+
+  if leaves_one {
+    for _ in 1..queued { program.push("sub") }
+  }
+
+  program
+}
+
+test "a program's whole output matches the model, and a width changes only its cycles" (
   moves: List<Move>,
   has_operands: Bool,
   leaves_one: Bool,
+  width: NarrowWidth,
 ) with scenarios {
   written = program_from(moves, has_operands, leaves_one)
-  with_tool(() => check_program(written))
+  with_tool(() => check_same_but_for_cycles(check_program(written), check_program(written, width)))
 }
 
 const choices: List<Text> = ["load 0", "copy 0", "copy 1", "rotate", "neg", "div"]
 
+// How a short program starts, and the width that it's run at.
+const openings: List<(List<Text>, Int?)> = [
+  (["load -9223372036854775808"], none),
+  (["neg"], none),
+  (["load 7", "load 3"], 1),
+  (["load 7", "load 3"], 2),
+]
+
 test "every short program matches the model" with scenarios {
-  written: List<Text> = [
-    each("load -9223372036854775808", "neg"),
-    each(choices),
-    each(choices),
-    each(choices),
-  ]
-  with_tool(() => check_program(written))
+  (opening, width) = each(openings)
+  written = opening + [each(choices), each(choices), each(choices)]
+  with_tool(() => check_program(written, width))
 }
 
 test "a program with a hundred names matches the model" with scenarios {
   var written: List<Text> = ["load 1"]
   for _ in 0..100 { written += ["copy 0", "mul", "neg"] }
   with_tool(() => check_program(written))
-}
-
-// ## A narrower machine
-
-test "a formula's whole output matches the model at a narrow width" (
-  steps: List<Step>,
-  may_fault: Bool,
-  width: NarrowWidth,
-) with scenarios {
-  check_with_tool(formula_from(steps, may_fault), width)
-}
-
-test "a program's whole output matches the model at a narrow width" (
-  moves: List<Move>,
-  has_operands: Bool,
-  leaves_one: Bool,
-  width: NarrowWidth,
-) with scenarios {
-  written = program_from(moves, has_operands, leaves_one)
-  with_tool(() => check_program(written, width))
-}
-
-test "every short program matches the model at widths 1 and 2" with scenarios {
-  written: List<Text> = ["load 7", "load 3", each(choices), each(choices), each(choices)]
-  width = each(1, 2)
-  with_tool(() => check_program(written, width))
-}
-
-// The output above the first cycle, which is the listing and any `computes:` line.
-fn heading(result: CommandResult) -> Text { result.stdout.cut_text("cycle 1  ").0 }
-
-fn code_size_line(result: CommandResult) -> Text? {
-  try result.stdout.lines().first_where(line => line.starts_with("code size: "))
-}
-
-// This compares the command with itself, so it can't share a mistake with the model.
-fn check_same_but_for_cycles(arguments: Str, width: Int) {
-  wide = run_command("-c 1000000 {arguments}")
-  narrow = run_command("-c 1000000 -w {width} {arguments}")
-  expect heading(narrow) == heading(wide)
-  expect answer_line(narrow) == answer_line(wide)
-  expect code_size_line(narrow) == code_size_line(wide)
-  expect narrow.exit_code == wide.exit_code
-}
-
-test "a width changes neither a formula's code nor its answer" (
-  steps: List<Step>,
-  may_fault: Bool,
-  width: NarrowWidth,
-) with scenarios {
-  arguments = "'{formula_from(steps, may_fault).text}'"
-  with_tool(() => check_same_but_for_cycles(arguments, width))
-}
-
-test "a width changes neither what a program computes nor its answer" (
-  moves: List<Move>,
-  has_operands: Bool,
-  leaves_one: Bool,
-  width: NarrowWidth,
-) with scenarios {
-  arguments = "-p '{program_from(moves, has_operands, leaves_one).join(", ")}'"
-  with_tool(() => check_same_but_for_cycles(arguments, width))
 }
