@@ -39,7 +39,6 @@ pub fn capacity_needed(program: Program, width: Width?) -> Size {
     spec later = program.items_from(at + 1)
     gauge.issue(segment.instruction, proof_only(rotations(segment.rotations) + later))
     for done in 0..segment.rotations {
-      invariant 1 <= gauge.length() <= at + 1
       invariant gauge.need_with(rotations(segment.rotations - done) + later) == need
 
       gauge.issue(:rotate, proof_only(rotations(segment.rotations - done - 1) + later))

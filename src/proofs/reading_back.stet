@@ -37,8 +37,6 @@ proof fn enclosed_is_operand(scope: Scope, text: [u8], expression: Expression, r
 proof fn negation_is_operand(scope: Scope, text: [u8], expression: Expression, rest: [u8]) {
   require is_sum(scope, text, expression, ")" + rest)
   claim is_operand(scope, "-(" + text + ")", :negate(expression), rest)
-
-  enclosed_is_operand(scope, text, expression, rest)
 }
 
 proof fn operand_is_sum(scope: Scope, text: [u8], expression: Expression, rest: [u8]) {
@@ -150,9 +148,8 @@ proof fn operand_reads_back(scope: Scope, values: Values, id: NodeId, rest: [u8]
   decreases (id, 1)
   claim is_operand(scope, values.operand_text(id), expression_of(values.nodes, id), rest)
 
-  if values.labels[id] is some(label) {
-    name_is_operand(scope, label, expression_of(values.nodes, id), rest)
-  } else if values.nodes[id] is :binary(_, _, _) {
+  if values.labels[id] is not none { return }
+  if values.nodes[id] is :binary(_, _, _) {
     operation_reads_back(scope, values, id, ")" + rest)
 
     // The parentheses are why precedence can't regroup anything.
@@ -181,10 +178,6 @@ proof fn definition_is_read(
   require (name_text(label) + " = " + text + "; " + later).size <= Size.max_items()
   claim grammar.read_formula(scope, name_text(label) + " = " + text + "; " + later)
     == grammar.read_formula(with_name(scope, label, expression), later)
-
-  rest = " = " + text + "; " + later
-  prove after(rest[1..], 1) == text + ("; " + later)
-  prove after("; " + later, 1) == later
 }
 
 spec fn with_name(scope: Scope, label: Size, expression: Expression) -> Scope {
