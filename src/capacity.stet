@@ -35,7 +35,7 @@ pub fn capacity_needed(program: Program, width: Width?) -> Size {
     invariant gauge.need_with(program.items_from(at)) == need
 
     segment = program.segment(at)
-    if not segment.instruction.has_operands(gauge.length()) { return gauge.need() }
+    if not gauge.can_issue(segment.instruction) { return gauge.need() }
     spec later = program.items_from(at + 1)
     gauge.issue(segment.instruction, proof_only(rotations(segment.rotations) + later))
     for done in 0..segment.rotations {
@@ -66,7 +66,14 @@ fn Gauge.new(width: Width?) -> Gauge {
   Gauge { width }
 }
 
-fn Gauge.length(self) -> Size { @ready + @issued }
+spec fn Gauge.length(self) -> Int { @ready + @issued }
+
+// Whether the instruction can issue at all, in this cycle or the next.
+fn Gauge.can_issue(self, instruction: Instruction) -> Bool {
+  claim result == (instruction.needs() <= @length())
+
+  instruction.has_operands(@ready + @issued)
+}
 
 // `rest` is what comes after the instruction.
 fn Gauge.issue(edit self, instruction: Instruction, rest: ProofOnly<[Instruction]>) {
@@ -90,7 +97,7 @@ fn Gauge.issue(edit self, instruction: Instruction, rest: ProofOnly<[Instruction
 fn Gauge.need(self) -> Size {
   claim result == @need_with([])
 
-  max(@greatest, @length())
+  max(@greatest, @ready + @issued)
 }
 
 // The need of the whole program, if `rest` is what's still to come.

@@ -6,7 +6,12 @@ import ./packed { PackedProgram, Segment, items_of, rotations }
 
 pub type Program = packed(PackedProgram) | unpacked([Instruction])
 
-pub spec fn Program.items(self) -> [Instruction] { rotations(@first_rotations()) + @items_from(0) }
+pub spec fn Program.items(self) -> [Instruction] {
+  match self {
+    :packed(program) => program.items()
+    :unpacked(instructions) => instructions
+  }
+}
 
 // The instructions of the segments from `first` on.
 pub spec fn Program.items_from(self, first: Size) -> [Instruction] {
@@ -19,6 +24,8 @@ pub spec fn Program.items_from(self, first: Size) -> [Instruction] {
 
 // How many rotations come before the first segment.
 pub fn Program.first_rotations(self) -> Size {
+  claim @items() == rotations(result) + @items_from(0)
+
   match self {
     :packed(program) => program.first_rotations
     :unpacked(_) => 0
