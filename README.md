@@ -161,6 +161,8 @@ computes: (7 - 3) * (2 + 1)
 
 Spell instructions as the listing does, with commas or line breaks between them. Extra spaces, tabs and
 empty items are ignored. `load` takes a signed 64-bit decimal, and `copy` takes one that's at least 0.
+Anything else is refused before the run, with no listing.
+
 To run a file that has one instruction on each line, pass its text as the argument, with
 `-p "$(cat FILE)"`:
 
